@@ -1,0 +1,131 @@
+// The shapes on a chart of distance against time, and when two of them clash.
+//
+// A crew's shape is a chain of legs, and each leg is a parallelogram. Nothing here samples time or
+// rounds a speed, so a clash is found however brief it is.
+
+part proofs/geometry
+
+// With this limit, a distance multiplied by a duration fits in an Int. It's a million kilometers,
+// or 1,900 years.
+pub const max_number = 1_000_000_000
+
+pub type Minute = Int where 0 <= it <= max_number
+pub type Meters = Int where 0 <= it <= max_number
+pub type Length = Int where 1 <= it <= max_number
+
+pub data Point { minute: Minute, meter: Meters }
+
+// A crew moves at a steady speed from `start` to `end`, and occupies the road from where it is to
+// `length` meters further up. A pause is a leg that goes nowhere.
+pub data Leg { start: Point, end: Point, length: Length } where start.minute < end.minute
+
+pub fn Leg.duration(self) -> Int { @end.minute - @start.minute }
+
+// This is negative for a crew that works down the road.
+pub fn Leg.travel(self) -> Int { @end.meter - @start.meter }
+
+// The time `ticks / per_minute`, in minutes. Both numbers may be of any size.
+pub spec data Instant { ticks: Int, per_minute: Int }
+
+pub spec fn is_under_way(leg: Leg, delay: Int, now: Instant) -> Bool {
+  now.per_minute > 0
+    and (leg.start.minute + delay) * now.per_minute <= now.ticks
+    and now.ticks < (leg.end.minute + delay) * now.per_minute
+}
+
+// Where the crew is, as a weighted average of the leg's ends. To keep it whole, it's multiplied by
+// the leg's duration and by `now.per_minute`.
+pub spec fn scaled_position(leg: Leg, delay: Int, now: Instant) -> Int {
+  leg.start.meter * ((leg.end.minute + delay) * now.per_minute - now.ticks)
+    + leg.end.meter * (now.ticks - (leg.start.minute + delay) * now.per_minute)
+}
+
+// Whether position(b) < position(a) + a.length + gap, multiplied out.
+pub spec fn reaches(a: Leg, a_delay: Int, b: Leg, b_delay: Int, gap: Int, now: Instant) -> Bool {
+  a_minutes = a.end.minute - a.start.minute
+  b_minutes = b.end.minute - b.start.minute
+  scaled_position(b, b_delay, now) * a_minutes
+    < scaled_position(a, a_delay, now) * b_minutes
+      + (a.length + gap) * a_minutes * b_minutes * now.per_minute
+}
+
+// Both crews are on the road, and neither is a full gap beyond the other.
+pub spec fn too_close(a: Leg, a_delay: Int, b: Leg, b_delay: Int, gap: Int, now: Instant) -> Bool {
+  is_under_way(a, a_delay, now)
+    and is_under_way(b, b_delay, now)
+    and reaches(a, a_delay, b, b_delay, gap, now)
+    and reaches(b, b_delay, a, a_delay, gap, now)
+}
+
+// What a clash is. Every claim about clashes comes down to this.
+pub spec fn legs_clash(a: Leg, a_delay: Int, b: Leg, b_delay: Int, gap: Int) -> Bool {
+  opaque
+  any now: Instant { too_close(a, a_delay, b, b_delay, gap, now) }
+}
+
+// The whole numbers from `first` to `last`. It's empty if `last` is below `first`.
+pub data Span { first: Int, last: Int }
+
+pub fn Span.has(self, n: Int) -> Bool { @first <= n <= @last }
+pub fn Span.is_empty(self) -> Bool { @last < @first }
+fn Span.plus(self, n: Int) -> Span { Span { first: @first + n, last: @last + n } }
+fn Span.negated(self) -> Span { Span { first: -@last, last: -@first } }
+
+// Keeps the numbers n for which `base + slope * n` is positive.
+fn Span.where_positive(self, base: Int, slope: Int) -> Span {
+  claim every n: Int { result.has(n) == (@has(n) and base + slope * n > 0) }
+
+  if slope > 0 {
+    Span { first: max(@first, (-base).floor_div(slope) + 1), last: @last }
+  } else if slope < 0 {
+    Span { first: @first, last: min(@last, (base - 1).floor_div(-slope)) }
+  } else if base > 0 {
+    self
+  } else {
+    Span { first: 1, last: 0 }
+  }
+}
+
+// Keeps the shifts of b at which, while both legs are under way, a's far end plus the gap gets
+// beyond b's near end.
+//
+// If a gains on b, it comes furthest as the first of the two legs ends, and otherwise as the second
+// of them starts. Which leg that is depends on the shift, but the other one's corner is an easier
+// test to pass, so requiring both is exact.
+fn within_reach(a: Leg, b: Leg, gap: Meters, shifts: Span) -> Span {
+  claim every shift: Int {
+    result.has(shift) == (shifts.has(shift) and corners_reach(a, b, gap, shift))
+  }
+
+  a_gains = a.travel() * b.duration() >= b.travel() * a.duration()
+  (a_corner, b_corner) = if a_gains { (a.end, b.end) } else { (a.start, b.start) }
+  reach = a_corner.meter + a.length + gap - b_corner.meter
+  lag = b_corner.minute - a_corner.minute
+  shifts
+    .where_positive(reach * a.duration() + a.travel() * lag, a.travel())
+    .where_positive(reach * b.duration() + b.travel() * lag, b.travel())
+}
+
+// Returns the shifts at which two legs clash, where a shift is b's delay minus a's. Both legs are
+// convex, so those form one unbroken span.
+fn clashing_shifts(a: Leg, b: Leg, gap: Meters) -> Span {
+  claim every shift: Int { result.has(shift) == corners_clash(a, b, gap, shift) }
+  claim never panics
+
+  together = Span {
+    first: a.start.minute - b.end.minute + 1,
+    last: a.end.minute - b.start.minute - 1,
+  }
+
+  a_reaches_b = within_reach(a, b, gap, together)
+  within_reach(b, a, gap, a_reaches_b.negated()).negated()
+}
+
+// Returns the delays that would make b clash with a.
+pub fn clashing_delays(a: Leg, a_delay: Int, b: Leg, gap: Meters) -> Span {
+  claim every delay: Int { result.has(delay) == legs_clash(a, a_delay, b, delay, gap) } by {
+    corners_decide(a, a_delay, b, delay, gap)
+  }
+
+  clashing_shifts(a, b, gap).plus(a_delay)
+}
