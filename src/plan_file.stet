@@ -1,0 +1,163 @@
+// Reads a plan from its text. README.md describes the format.
+
+import ./geometry { Leg, Length, Meters, Point, max_number }
+import ./plan { Job, Plan, Priority, Rank }
+
+// `line` is none if the mistake is in the plan as a whole.
+pub data Mistake { line: Int?, message: Text }
+
+table Keyword | form: Str {
+  gap         | "gap METERS m"
+  job         | "job NAME"
+  fixed       | "fixed"
+  priority    | "priority NUMBER"
+  length      | "length METERS m"
+  start       | "start MINUTE min at METERS m"
+  pause       | "pause MINUTE to MINUTE min at METERS m"
+  finish      | "finish MINUTE min at METERS m"
+}
+
+type Statement = gap(Meters) | job(Text) | detail(Detail)
+
+type Detail =
+  | priority(Priority)
+  | length(Length)
+  | start(Point)
+  | pause(from: Point, to: Point)
+  | finish(Point)
+
+fn mistake(line: Int, message: Str) -> Mistake { Mistake { line, message } }
+
+fn read_number(line: Int, word: Str, least: Int) -> Int {
+  if word.parse_digits(10) is some(number) and least <= number <= max_number { return number }
+  fail mistake(line, "\"{word}\" isn't a whole number from {least} to {max_number}")
+}
+
+fn read_point(line: Int, minute: Str, meter: Str) -> Point {
+  Point { minute: read_number(line, minute, 0), meter: read_number(line, meter, 0) }
+}
+
+fn read_statement(line: Int, words: [Str]) -> Statement {
+  match words {
+    ["gap", meters, "m"] => :gap(read_number(line, meters, 0))
+    ["job", _, ..] => :job(words[1..].join(" "))
+    ["fixed"] => :detail(:priority(:fixed))
+    ["priority", rank] => :detail(:priority(:ranked(read_number(line, rank, 1))))
+    ["length", meters, "m"] => :detail(:length(read_number(line, meters, 1)))
+    ["start", minute, "min", "at", meter, "m"] => :detail(:start(read_point(line, minute, meter)))
+    ["finish", minute, "min", "at", meter, "m"] => :detail(:finish(read_point(line, minute, meter)))
+    ["pause", from, "to", to, "min", "at", meter, "m"] =>
+      :detail(:pause(read_point(line, from, meter), read_point(line, to, meter)))
+    else => fail mistake(line, what_was_expected(words[0]))
+  }
+}
+
+fn what_was_expected(first_word: Str) -> Text {
+  if Keyword.from_name(first_word) is some(keyword) { return "expected \"{keyword.form}\"" }
+  keywords = Keyword.all.map(keyword => keyword.name).join(", ")
+  "\"{first_word}\" isn't one of {keywords}"
+}
+
+// A job whose lines are still being read.
+type Draft {
+  line: Int,
+  name: Text,
+  priority: Priority? = none,
+  length: Length? = none,
+  route: List<Point> = [],
+  is_finished: Bool = false,
+}
+
+fn Draft.add(edit self, line: Int, detail: Detail) {
+  match detail {
+    :priority(priority) => {
+      if @priority is not none {
+        fail mistake(line, "the job is already fixed or has a priority")
+      }
+
+      @priority = priority
+    }
+    :length(length) => {
+      if @length is not none { fail mistake(line, "the job already has a length") }
+      @length = length
+    }
+    :start(point) => {
+      if not @route.is_empty() { fail mistake(line, "the job already has a start") }
+      @route.push(point)
+    }
+    :pause(from, to) => {
+      @move_to(line, from)
+      @move_to(line, to)
+    }
+    :finish(point) => {
+      @move_to(line, point)
+      if @route.size == 1 { fail mistake(line, "the job has to last at least a minute") }
+      @is_finished = true
+    }
+  }
+}
+
+fn Draft.move_to(edit self, line: Int, next: Point) {
+  if @is_finished { fail mistake(line, "the job has already finished") }
+  last = @route.last() else fail mistake(line, "the job's start has to come first")
+  if next == last { return }
+  if next.minute < last.minute {
+    fail mistake(line, "time runs backward, from minute {last.minute} to minute {next.minute}")
+  }
+
+  if next.minute == last.minute {
+    fail mistake(line, "the crew can't get from {last.meter} m to {next.meter} m in no time")
+  }
+
+  @route.push(next)
+}
+
+fn Draft.lacks(self, what: Str) -> Mistake { mistake(@line, "the job \"{@name}\" needs {what}") }
+
+fn Draft.job(self) -> Job {
+  priority = @priority else fail @lacks("a priority, unless it's fixed")
+  length = @length else fail @lacks("a length")
+  if @route.is_empty() { fail @lacks("a start") }
+  if not @is_finished { fail @lacks("a finish") }
+  legs = List.filled_by(@route.size - 1, i => Leg { start: @route[i], end: @route[i + 1], length })
+  Job { name: @name, priority, legs }
+}
+
+pub fn read(text: Str) -> Plan {
+  var gap: Meters? = none
+  var drafts = List<Draft>(), names = Set<Text>()
+  for index, line_text in text.trim_prefix("\u{feff}").lines() {
+    line = index + 1
+    words = line_text.words().list()
+    if words.is_empty() or words[0].starts_with("#") { continue }
+
+    match read_statement(line, words) {
+      :gap(meters) => {
+        if gap is not none { fail mistake(line, "the plan already has a gap") }
+
+        // Below a job's name, it would look like that job's own gap.
+        if not drafts.is_empty() {
+          fail mistake(line, "the gap has to come before the first job")
+        }
+
+        gap = meters
+      }
+      :job(name) => {
+        if names.has(name) {
+          fail mistake(line, "there's already a job called \"{name}\"")
+        }
+
+        names.add(name)
+        drafts.push(Draft { line, name })
+      }
+      :detail(detail) => {
+        edit draft = drafts.last() else fail mistake(line, "expected \"{Keyword.job.form}\" first")
+        draft.add(line, detail)
+      }
+    }
+  }
+
+  meters = gap
+    else fail Mistake { line: none, message: "the plan needs a line such as \"gap 50 m\"" }
+  Plan.new(meters, drafts.map(draft => draft.job()))
+}

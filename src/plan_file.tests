@@ -1,0 +1,103 @@
+import ./model { leg }
+
+const paving = """
+  # A comment, and a blank line.
+
+  gap 50 m
+  job Paving  lot #2
+    priority 2
+    length 120 m
+    start 10 min at 900 m
+    pause 40 to 55 min at 600 m
+    finish 100 min at 0 m
+  """
+
+test "a job becomes a leg for each move and each pause" {
+  found = read(paving)
+  legs: List<Leg> = [
+    leg((10, 900), (40, 600), 120),
+    leg((40, 600), (55, 600), 120),
+    leg((55, 600), (100, 0), 120),
+  ]
+
+  expect found.gap == 50
+  expect found.jobs == [Job { name: "Paving lot #2", priority: :ranked(2), legs }]
+}
+
+test "a file from Windows reads the same" {
+  expect read("\u{feff}" + paving.replace("\n", "\r\n")).jobs == read(paving).jobs
+}
+
+test "a pause may touch the start or the finish, or take no time" {
+  legs_with = read(paving.replace("40 to 55 min at 600", "10 to 55 min at 900")).jobs[0].legs
+  expect legs_with == [leg((10, 900), (55, 900), 120), leg((55, 900), (100, 0), 120)]
+  expect read(paving.replace("40 to 55 min at 600", "40 to 100 min at 0")).jobs[0].legs.size == 2
+  expect read(paving.replace("40 to 55", "40 to 40")).jobs[0].legs.size == 2
+}
+
+test "fixed jobs come first, then by priority, and ties stay in the file's order" {
+  var text = "gap 0 m\n"
+  for name, priority in [
+    "priority 10", "priority 9", "fixed", "priority 9", "priority 1", "fixed",
+  ] {
+    text += "job {name}\n{priority}\nlength 1 m\nstart 0 min at 0 m\nfinish 1 min at 0 m\n"
+  }
+
+  expect read(text).jobs.map(job => job.name).join("") == "254130"
+}
+
+// What's wrong with `paving` once some of its text is replaced.
+fn complaint(before: Str, after: Str) -> Text {
+  _ = read(paving.replace(before, after)) catch e { return "{e.line else 0}: {e.message}" }
+  "nothing"
+}
+
+test "a line that can't be read is refused" {
+  expect complaint("120 m", "120 yd") == `6: expected "length METERS m"`
+  expect complaint("Paving  lot #2", "") == `4: expected "job NAME"`
+  expect complaint("pause", "paws")
+    == `8: "paws" isn't one of gap, job, fixed, priority, length, start, pause, finish`
+  expect complaint("120", "0") == `6: "0" isn't a whole number from 1 to 1000000000`
+  expect complaint("priority 2", "priority 0") == `5: "0" isn't a whole number from 1 to 1000000000`
+  expect complaint("900", "1000000000") == "nothing"
+
+  word = each("-1", "1.5", "1,000", "1000000001", "99999999999999999999")
+  expect complaint("900", word) == "7: \"{word}\" isn't a whole number from 0 to 1000000000"
+}
+
+test "nothing that's missing is guessed" {
+  expect complaint("gap", "#") == `0: the plan needs a line such as "gap 50 m"`
+  expect complaint("job", "#") == `5: expected "job NAME" first`
+  expect complaint("priority", "#")
+    == `4: the job "Paving lot #2" needs a priority, unless it's fixed`
+  expect complaint("length", "#") == `4: the job "Paving lot #2" needs a length`
+  expect complaint("start", "#") == "8: the job's start has to come first"
+  expect complaint("finish", "#") == `4: the job "Paving lot #2" needs a finish`
+  expect complaint("job", "job A\nfixed\nlength 1 m\njob") == `4: the job "A" needs a start`
+}
+
+test "nothing may be said twice" {
+  expect complaint("job", "gap 5 m\njob") == "4: the plan already has a gap"
+  expect complaint("gap", "job A\ngap") == "4: the gap has to come before the first job"
+  expect complaint("length", "fixed\nlength") == "6: the job is already fixed or has a priority"
+  expect complaint("start", "length 1 m\nstart") == "7: the job already has a length"
+  expect complaint("pause", "start 0 min at 0 m\npause") == "8: the job already has a start"
+  expect complaint("pause", "finish 20 min at 0 m\npause") == "9: the job has already finished"
+  expect complaint("pause", "job Paving lot #2\npause")
+    == `8: there's already a job called "Paving lot #2"`
+}
+
+test "a route that no crew could follow is refused" {
+  expect complaint("40 to 55", "55 to 40") == "8: time runs backward, from minute 55 to minute 40"
+  expect complaint("40 to 55", "5 to 55") == "8: time runs backward, from minute 10 to minute 5"
+  expect complaint("100 min", "55 min") == "9: the crew can't get from 600 m to 0 m in no time"
+  expect complaint("pause 40 to 55 min at 600", "finish 10 min at 900")
+    == "8: the job has to last at least a minute"
+}
+
+test "a damaged plan is read or refused, and never crashes" (position: u16, new_byte: u8?) {
+  var input = copy paving.bytes
+  index = Int(position) % input.size
+  if new_byte is some(byte) { input[index] = byte } else { input.truncate(index) }
+  _ = read(input.utf8_lossy()) catch _ { return }
+}
