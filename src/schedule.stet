@@ -1,0 +1,110 @@
+// Delays each job just enough to clear the jobs above it.
+
+import ./geometry { Leg, Meters, Span, clashing_delays, legs_clash }
+import ./plan { Job, Plan }
+
+// A job, moved later as a whole by `delay` minutes.
+pub data Booking { job: Job, delay: Int }
+
+pub spec fn jobs_clash(a: Job, a_delay: Int, b: Job, b_delay: Int, gap: Int) -> Bool {
+  any a_leg in a.legs {
+    any b_leg in b.legs { legs_clash(a_leg, a_delay, b_leg, b_delay, gap) }
+  }
+}
+
+spec fn is_blocked(booked: [Booking], job: Job, delay: Int, gap: Int) -> Bool {
+  any other in booked { jobs_clash(other.job, other.delay, job, delay, gap) }
+}
+
+spec fn covers(spans: [Span], n: Int) -> Bool {
+  any span in spans { span.first <= n <= span.last }
+}
+
+// Returns the first number from 0 on that's in none of the spans.
+fn first_uncovered(spans: [Span]) -> Int {
+  claim result >= 0 and not covers(spans, result)
+  claim every n in 0..result { covers(spans, n) }
+
+  in_order = spans.sorted_by(span => span.first)
+  var candidate = 0
+  for at, span in in_order {
+    invariant candidate >= 0 and every n in 0..candidate { covers(spans, n) }
+    invariant every passed in in_order[..at] { passed.last < candidate }
+
+    if span.first > candidate { break }
+    candidate = max(candidate, span.last + 1)
+  }
+
+  candidate
+}
+
+// Adds the delays at which `job` would clash with `other`.
+fn add_clashing_delays(edit spans: List<Span>, other: Booking, job: Job, gap: Meters) {
+  claim every delay: Int {
+    if delay >= 0 {
+      covers(spans, delay)
+        == (covers(old spans, delay) or jobs_clash(other.job, other.delay, job, delay, gap))
+    }
+  }
+
+  for other_leg in other.job.legs {
+    for leg in job.legs {
+      span = clashing_delays(other_leg, other.delay, leg, gap)
+      if not span.is_empty() and span.last >= 0 { spans.push(span) }
+    }
+  }
+}
+
+// Waiting longer can bring a new clash, so the delays that work aren't one range, and a binary
+// search wouldn't find the smallest.
+fn smallest_delay(booked: [Booking], job: Job, gap: Meters) -> Int {
+  claim result >= 0 and not is_blocked(booked, job, result, gap)
+  claim every delay in 0..result { is_blocked(booked, job, delay, gap) }
+
+  var spans = List<Span>()
+  for at, other in booked {
+    invariant every delay: Int {
+      if delay >= 0 {
+        covers(spans, delay) == is_blocked(booked[..at], job, delay, gap)
+      }
+    }
+
+    add_clashing_delays(edit spans, other, job, gap)
+  }
+
+  first_uncovered(spans)
+}
+
+// Returns a booking for each of the plan's jobs, in the same order.
+pub fn revise(plan: Plan) -> List<Booking> {
+  // No job is lost, changed or brought forward, and fixed jobs never move.
+  claim result.size == plan.jobs.size
+  claim every i, booking in result { booking.job == plan.jobs[i] and booking.delay >= 0 }
+  claim every booking in result {
+    if booking.job.priority is :fixed { booking.delay == 0 }
+  }
+
+  // Any shorter delay would clash with a job above.
+  claim every i, booking in result {
+    every shorter in 0..booking.delay { is_blocked(result[..i], booking.job, shorter, plan.gap) }
+  }
+
+  // Two crews are never sent into each other unless neither could be moved.
+  claim every i, b in result {
+    every a in result[..i] {
+      if jobs_clash(a.job, a.delay, b.job, b.delay, plan.gap) {
+        a.job.priority is :fixed and b.job.priority is :fixed
+      }
+    }
+  }
+
+  claim terminates
+
+  var booked = List<Booking>()
+  for job in plan.jobs {
+    delay = if job.is_fixed() { 0 } else { smallest_delay(booked, job, plan.gap) }
+    booked.push(Booking { job, delay })
+  }
+
+  booked
+}

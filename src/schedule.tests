@@ -1,0 +1,44 @@
+import ./model { SmallJobs, Tiny }
+
+fn delays(gap: Meters, jobs: [Job]) -> List<Int> {
+  revise(Plan.new(gap, jobs)).map(booking => booking.delay)
+}
+
+// A job that stays at the start of the road. Rank 0 is fixed.
+fn standing(rank: Int, from: Int, to: Int) -> Job {
+  model.job("standing", rank, 10, [(from, 0), (to, 0)])
+}
+
+test "a job takes the first opening that fits it, and passes one that doesn't" {
+  fixed = [standing(0, 0, 10), standing(0, 19, 30), standing(0, 40, 50)]
+  expect delays(0, fixed + [standing(1, 0, 9)]) == [0, 0, 0, 10]
+  expect delays(0, fixed + [standing(1, 0, 10)]) == [0, 0, 0, 30]
+  expect delays(0, fixed + [standing(1, 0, 11)]) == [0, 0, 0, 50]
+}
+
+test "a job clears the ones above it as they're revised, and not as they were planned" {
+  expect delays(0, [standing(1, 0, 10), standing(2, 0, 10), standing(3, 10, 20)]) == [0, 10, 10]
+  expect delays(0, [standing(1, 15, 30), standing(2, 0, 20), standing(3, 0, 15)]) == [0, 30, 0]
+}
+
+test "a pause holds up the crew behind" {
+  behind = model.job("behind", 2, 10, [(10, 0), (110, 1000)])
+  steady = model.job("ahead", 1, 10, [(0, 0), (100, 1000)])
+  pausing = model.job("ahead", 1, 10, [(0, 0), (50, 500), (80, 500), (130, 1000)])
+  expect delays(40, [steady, behind]) == [0, 0]
+  expect delays(40, [pausing, behind]) == [0, 25]
+}
+
+test "fixed jobs stay where they are, even when they clash" {
+  expect delays(0, [standing(0, 0, 10), standing(0, 5, 15), standing(1, 0, 1)]) == [0, 0, 15]
+}
+
+test "delays may add up to more than any number in the plan" {
+  longest = standing(1, 0, 1_000_000_000)
+  expect delays(0, [longest, longest, longest]) == [0, 1_000_000_000, 2_000_000_000]
+}
+
+test "the revised plan is the model's" (small_jobs: SmallJobs, gap: Tiny) {
+  jobs = model.jobs(small_jobs)
+  expect revise(Plan.new(gap, jobs)) == model.revise(jobs, gap)
+}
