@@ -71,18 +71,20 @@ pub fn Span.is_empty(self) -> Bool { @last < @first }
 fn Span.plus(self, n: Int) -> Span { Span { first: @first + n, last: @last + n } }
 fn Span.negated(self) -> Span { Span { first: -@last, last: -@first } }
 
+pub fn Span.intersection(self, other: Span) -> Span {
+  Span { first: max(@first, other.first), last: min(@last, other.last) }
+}
+
 // Keeps the numbers n for which `base + slope * n` is positive.
-fn Span.where_positive(self, base: Int, slope: Int) -> Span {
+fn Span.where_positive(self, base: i128, slope: i128) -> Span {
   claim every n: Int { result.has(n) == (@has(n) and base + slope * n > 0) }
 
-  if slope > 0 {
-    Span { first: max(@first, (-base).floor_div(slope) + 1), last: @last }
-  } else if slope < 0 {
-    Span { first: @first, last: min(@last, (base - 1).floor_div(-slope)) }
-  } else if base > 0 {
-    self
-  } else {
-    Span { first: 1, last: 0 }
+  if @is_empty() { return self }
+  match (base + slope * @first > 0, base + slope * @last > 0) {
+    (true, true) => self
+    (false, true) => Span { first: Int((-base).floor_div(slope) + 1), last: @last }
+    (true, false) => Span { first: @first, last: Int((base - 1).floor_div(-slope)) }
+    (false, false) => Span { first: 1, last: 0 }
   }
 }
 
@@ -128,4 +130,57 @@ pub fn clashing_delays(a: Leg, a_delay: Int, b: Leg, gap: Meters) -> Span {
   }
 
   clashing_shifts(a, b, gap).plus(a_delay)
+}
+
+// Clashes are reported in steps of a hundredth of a minute. Step n lasts from n / 100 to
+// (n + 1) / 100, and counts if there's a clash at any instant in it.
+pub const steps_per_minute = 100
+
+pub spec fn is_in_step(now: Instant, step: Int) -> Bool {
+  step * now.per_minute <= 100 * now.ticks < (step + 1) * now.per_minute
+}
+
+pub spec fn legs_clash_in(step: Int, a: Leg, a_delay: Int, b: Leg, b_delay: Int, gap: Int) -> Bool {
+  opaque
+  any now: Instant {
+    is_in_step(now, step) and too_close(a, a_delay, b, b_delay, gap, now)
+  }
+}
+
+// The steps during which the leg is under way.
+pub fn Leg.steps(self, delay: Int) -> Span {
+  Span {
+    first: (@start.minute + delay) * steps_per_minute,
+    last: (@end.minute + delay) * steps_per_minute - 1,
+  }
+}
+
+// Keeps the steps in which a's far end plus the gap gets beyond b's near end.
+fn steps_in_reach(a: Leg, a_delay: Int, b: Leg, b_delay: Int, gap: Meters, steps: Span) -> Span {
+  claim every step: Int {
+    result.has(step) == (steps.has(step) and reaches_in(step, a, a_delay, b, b_delay, gap))
+  }
+
+  // Speeds and distances are multiplied by both durations, to keep them whole.
+  a_speed = i128(a.travel()) * b.duration()
+  b_speed = i128(b.travel()) * a.duration()
+  reach = i128(a.start.meter + a.length + gap - b.start.meter) * a.duration() * b.duration()
+  at_zero = reach - a_speed * (a.start.minute + a_delay) + b_speed * (b.start.minute + b_delay)
+
+  // If a is gaining, it comes furthest at the end of a step.
+  steps.where_positive(at_zero * steps_per_minute + max(a_speed - b_speed, 0), a_speed - b_speed)
+}
+
+// Returns the steps in which two legs clash.
+pub fn clashing_steps(a: Leg, a_delay: Int, b: Leg, b_delay: Int, gap: Meters) -> Span {
+  claim every step: Int {
+    result.has(step) == legs_clash_in(step, a, a_delay, b, b_delay, gap)
+  } by {
+    edges_decide(step, a, a_delay, b, b_delay, gap)
+  }
+
+  together = a.steps(a_delay).intersection(b.steps(b_delay))
+  if together.is_empty() { return together }
+  a_reaches_b = steps_in_reach(a, a_delay, b, b_delay, gap, together)
+  steps_in_reach(b, b_delay, a, a_delay, gap, a_reaches_b)
 }

@@ -5,6 +5,13 @@ test "crews that pass between two whole minutes clash" {
   up = leg((0, 0), (1, 100), 1)
   down = leg((0, 100), (1, 0), 1)
   expect clashing_delays(up, 0, down, 0) == Span { first: 0, last: 0 }
+  expect clashing_steps(up, 0, down, 0, 0) == Span { first: 49, last: 50 }
+}
+
+test "a clash that begins and ends inside one step counts for that step" {
+  post = leg((0, 333_333), (1, 333_333), 1)
+  rocket = leg((0, 0), (1, 1_000_000), 1)
+  expect clashing_steps(post, 2, rocket, 2, 0) == Span { first: 233, last: 233 }
 }
 
 test "a fast crew can't start so soon that it would catch a slow one" {
@@ -28,6 +35,7 @@ test "the largest numbers are exact" {
   longer = leg((0, 0), (max_number, max_number), 1)
   shorter = leg((1, 0), (max_number, max_number), 1)
   expect clashing_delays(longer, 0, shorter, 0) == Span { first: -1, last: 0 }
+  expect clashing_steps(longer, 0, shorter, 0, 0) == Span { first: 100, last: 99_999_999_999 }
 }
 
 data SmallLeg { minute: Tiny, more_minutes: Small, from: Small, to: Small, more_length: Tiny }
@@ -36,10 +44,18 @@ fn SmallLeg.leg(self) -> Leg {
   leg((@minute, @from), (@minute + 1 + @more_minutes, @to), 1 + @more_length)
 }
 
-test "the clashing delays are the model's" (a: SmallLeg, a_delay: Tiny, b: SmallLeg, gap: Tiny) {
+test "the clashing delays and steps are the model's" (
+  a: SmallLeg,
+  a_delay: Tiny,
+  b: SmallLeg,
+  gap: Tiny,
+) {
   delays = clashing_delays(a.leg(), a_delay, b.leg(), gap)
   for delay in -20..=20 {
     steps = model.close_steps(a.leg(), a_delay, b.leg(), delay, gap)
     expect delays.has(delay) == not steps.is_empty()
+
+    found = clashing_steps(a.leg(), a_delay, b.leg(), delay, gap)
+    expect List.filled_by(max(found.last - found.first + 1, 0), i => found.first + i) == steps
   }
 }

@@ -1,4 +1,5 @@
-// Why four corners decide whether two legs are too close at any instant.
+// Why four corners decide whether two legs are too close at any instant, and why a step's two edges
+// decide whether they are during that step.
 
 part of geometry
 
@@ -166,5 +167,93 @@ proof fn corners_decide(a: Leg, a_delay: Int, b: Leg, b_delay: Int, gap: Int) {
     some_instant_clashes(a, a_delay, b, b_delay, gap)
   } else {
     some_instant_clashes(b, b_delay, a, a_delay, gap)
+  }
+}
+
+// The test that `steps_in_reach` solves for the step.
+spec fn reaches_in(step: Int, a: Leg, a_delay: Int, b: Leg, b_delay: Int, gap: Int) -> Bool {
+  peak_is_positive(100 * margin(a, a_delay, b, b_delay, gap), gain(a, b), step, step + 1)
+}
+
+spec fn edges_clash(step: Int, a: Leg, a_delay: Int, b: Leg, b_delay: Int, gap: Int) -> Bool {
+  100 * both_started(a, a_delay, b, b_delay) <= step < 100 * either_ended(a, a_delay, b, b_delay)
+    and reaches_in(step, a, a_delay, b, b_delay, gap)
+    and reaches_in(step, b, b_delay, a, a_delay, gap)
+}
+
+proof fn under_way_all_step(step: Int, leg: Leg, delay: Int, now: Instant) {
+  require now.per_minute > 0, is_in_step(now, step)
+  claim is_under_way(leg, delay, now)
+    == (100 * (leg.start.minute + delay) <= step < 100 * (leg.end.minute + delay))
+}
+
+proof fn no_step_is_missed(
+  step: Int,
+  a: Leg,
+  a_delay: Int,
+  b: Leg,
+  b_delay: Int,
+  gap: Int,
+  now: Instant,
+) {
+  require is_in_step(now, step), too_close(a, a_delay, b, b_delay, gap, now)
+  claim edges_clash(step, a, a_delay, b, b_delay, gap)
+
+  in_steps = Instant { ticks: 100 * now.ticks, per_minute: now.per_minute }
+  under_way_all_step(step, a, a_delay, now)
+  under_way_all_step(step, b, b_delay, now)
+  reach_is_a_line(a, a_delay, b, b_delay, gap, now)
+  reach_is_a_line(b, b_delay, a, a_delay, gap, now)
+  peak_is_highest(100 * margin(a, a_delay, b, b_delay, gap), gain(a, b), step, step + 1, in_steps)
+  peak_is_highest(100 * margin(b, b_delay, a, a_delay, gap), gain(b, a), step, step + 1, in_steps)
+}
+
+proof fn some_instant_of_step_clashes(
+  step: Int,
+  a: Leg,
+  a_delay: Int,
+  b: Leg,
+  b_delay: Int,
+  gap: Int,
+) {
+  require gap >= 0, gain(a, b) >= 0, edges_clash(step, a, a_delay, b, b_delay, gap)
+  claim legs_clash_in(step, a, a_delay, b, b_delay, gap)
+  claim legs_clash_in(step, b, b_delay, a, a_delay, gap)
+
+  rising = margin(a, a_delay, b, b_delay, gap)
+  falling = margin(b, b_delay, a, a_delay, gap)
+  prove rising + falling == (a.length + b.length + 2 * gap) * a.duration() * b.duration()
+  prove rising + falling > 0
+  prove gain(b, a) == -gain(a, b)
+  prove 100 * rising + gain(a, b) * (step + 1) > 0
+  prove 100 * falling - gain(a, b) * step > 0
+  in_steps = both_positive_at(100 * rising, 100 * falling, gain(a, b), step, step + 1)
+  now = Instant { ticks: in_steps.ticks, per_minute: 100 * in_steps.per_minute }
+  prove is_in_step(now, step)
+  under_way_all_step(step, a, a_delay, now)
+  under_way_all_step(step, b, b_delay, now)
+  reach_is_a_line(a, a_delay, b, b_delay, gap, now)
+  reach_is_a_line(b, b_delay, a, a_delay, gap, now)
+  prove too_close(a, a_delay, b, b_delay, gap, now)
+  prove too_close(b, b_delay, a, a_delay, gap, now)
+}
+
+proof fn edges_decide(step: Int, a: Leg, a_delay: Int, b: Leg, b_delay: Int, gap: Int) {
+  require gap >= 0
+  claim legs_clash_in(step, a, a_delay, b, b_delay, gap)
+    == edges_clash(step, a, a_delay, b, b_delay, gap)
+
+  if not edges_clash(step, a, a_delay, b, b_delay, gap) {
+    prove every now: Instant {
+      not (is_in_step(now, step) and too_close(a, a_delay, b, b_delay, gap, now))
+    } by {
+      if is_in_step(now, step) and too_close(a, a_delay, b, b_delay, gap, now) {
+        no_step_is_missed(step, a, a_delay, b, b_delay, gap, now)
+      }
+    }
+  } else if gain(a, b) >= 0 {
+    some_instant_of_step_clashes(step, a, a_delay, b, b_delay, gap)
+  } else {
+    some_instant_of_step_clashes(step, b, b_delay, a, a_delay, gap)
   }
 }
