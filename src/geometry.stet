@@ -75,6 +75,11 @@ pub fn Span.intersection(self, other: Span) -> Span {
   Span { first: max(@first, other.first), last: min(@last, other.last) }
 }
 
+// The smallest span that holds both. Neither may be empty.
+pub fn Span.hull(self, other: Span) -> Span {
+  Span { first: min(@first, other.first), last: max(@last, other.last) }
+}
+
 // Keeps the numbers n for which `base + slope * n` is positive.
 fn Span.where_positive(self, base: i128, slope: i128) -> Span {
   claim every n: Int { result.has(n) == (@has(n) and base + slope * n > 0) }
@@ -183,4 +188,23 @@ pub fn clashing_steps(a: Leg, a_delay: Int, b: Leg, b_delay: Int, gap: Meters) -
   if together.is_empty() { return together }
   a_reaches_b = steps_in_reach(a, a_delay, b, b_delay, gap, together)
   steps_in_reach(b, b_delay, a, a_delay, gap, a_reaches_b)
+}
+
+// The road that the crew occupies at some time in `steps`, as the meter marks at its two ends,
+// rounded outward. It's none if the leg isn't under way then.
+pub fn Leg.road_used(self, delay: Int, steps: Span) -> Span? {
+  whole = @steps(delay)
+  during = whole.intersection(steps)
+  if during.is_empty() { return none }
+
+  // These two are multiplied by the leg's duration in steps.
+  scale = @duration() * steps_per_minute
+  moved_before = i128(@travel()) * (during.first - whole.first)
+  moved_after = i128(@travel()) * (during.last + 1 - whole.first)
+  Span {
+    first: @start.meter + Int(min(moved_before, moved_after).floor_div(scale)),
+    last: @start.meter
+      + Int((max(moved_before, moved_after) + scale - 1).floor_div(scale))
+      + @length,
+  }
 }

@@ -59,3 +59,24 @@ test "the clashing delays and steps are the model's" (
     expect List.filled_by(max(found.last - found.first + 1, 0), i => found.first + i) == steps
   }
 }
+
+test "the road used holds every place that the crew has been, and no whole meter more" (
+  small: SmallLeg,
+  delay: Tiny,
+  from: Small,
+  more_steps: u8,
+) {
+  crew = small.leg()
+  steps = Span { first: from * 70, last: from * 70 + more_steps }
+  var marks = List<Int>()
+  for step in steps.first..=steps.last {
+    if not crew.start.minute <= step / 100 - delay < crew.end.minute { continue }
+    for edge in [step, step + 1] {
+      (top, bottom) = model.position(crew, delay, edge)
+      marks.extend([top.floor_div(bottom), top.ceil_div(bottom) + crew.length])
+    }
+  }
+
+  used = crew.road_used(delay, steps)
+  expect used?.first == marks.min() and used?.last == marks.max()
+}

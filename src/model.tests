@@ -20,7 +20,7 @@ pub fn leg(start: (Int, Int), end: (Int, Int), length: Int) -> Leg {
 }
 
 // Where a crew is at a time in hundredths of a minute, as a numerator and a denominator.
-fn position(crew: Leg, delay: Int, time: Int) -> (Int, Int) {
+pub fn position(crew: Leg, delay: Int, time: Int) -> (Int, Int) {
   whole = (crew.end.minute - crew.start.minute) * 100
   done = time - (crew.start.minute + delay) * 100
   (crew.start.meter * whole + (crew.end.meter - crew.start.meter) * done, whole)

@@ -6,6 +6,19 @@ import ./plan { Job, Plan }
 // A job, moved later as a whole by `delay` minutes.
 pub data Booking { job: Job, delay: Int }
 
+pub fn as_planned(plan: Plan) -> List<Booking> { plan.jobs.map(job => Booking { job, delay: 0 }) }
+
+// The road that the crew occupies at some time in `steps`, or none if it isn't on the road then.
+pub fn Booking.road_used(self, steps: Span) -> Span? {
+  var used: Span? = none
+  for leg in @job.legs {
+    road = leg.road_used(@delay, steps) else continue
+    used = road.hull(used else road)
+  }
+
+  used
+}
+
 pub spec fn jobs_clash(a: Job, a_delay: Int, b: Job, b_delay: Int, gap: Int) -> Bool {
   any a_leg in a.legs {
     any b_leg in b.legs { legs_clash(a_leg, a_delay, b_leg, b_delay, gap) }

@@ -1,0 +1,146 @@
+// Finds when and where crews would run into each other or work too close.
+
+import ./geometry { Meters, Span, clashing_steps, legs_clash_in }
+import ./schedule { Booking }
+
+// An unbroken run of steps in which two crews are too close. `upper` and `lower` are their places
+// in the list of bookings.
+pub data Clash { upper: Size, lower: Size, steps: Span }
+
+pub spec fn clash_in(step: Int, a: Booking, b: Booking, gap: Int) -> Bool {
+  opaque
+  any a_leg in a.job.legs {
+    any b_leg in b.job.legs { legs_clash_in(step, a_leg, a.delay, b_leg, b.delay, gap) }
+  }
+}
+
+spec fn has_step(runs: [Span], step: Int) -> Bool {
+  any run in runs { run.has(step) }
+}
+
+// A clash that carries on from one leg into the next is still one clash.
+fn add_run(edit runs: List<Span>, steps: Span) {
+  claim every step: Int {
+    has_step(runs, step) == (has_step(old runs, step) or steps.has(step))
+  }
+
+  if steps.is_empty() { return }
+  if runs.last() is some(last) and not last.is_empty() and last.last + 1 == steps.first {
+    runs[runs.size - 1] = last.hull(steps)
+  } else {
+    runs.push(steps)
+  }
+}
+
+// Returns the runs of steps in which two crews clash, earliest first.
+fn runs_between(a: Booking, b: Booking, gap: Meters) -> List<Span> {
+  claim every step: Int { has_step(result, step) == clash_in(step, a, b, gap) }
+
+  var runs = List<Span>()
+  for a_leg in a.job.legs {
+    for b_leg in b.job.legs {
+      add_run(edit runs, clashing_steps(a_leg, a.delay, b_leg, b.delay, gap))
+    }
+  }
+
+  runs
+}
+
+pub spec fn lists(clashes: [Clash], upper: Int, lower: Int, step: Int) -> Bool {
+  any clash in clashes {
+    clash.upper == upper and clash.lower == lower and clash.steps.has(step)
+  }
+}
+
+// The list is exact for the pairs that `find` has done, and has nothing about the others.
+spec fn lists_pairs_before(
+  clashes: [Clash],
+  bookings: [Booking],
+  gap: Int,
+  next_lower: Int,
+  next_upper: Int,
+) -> Bool {
+  every lower in 0..bookings.size {
+    every upper in 0..lower {
+      every step: Int {
+        is_done = lower < next_lower or (lower == next_lower and upper < next_upper)
+        lists(clashes, upper, lower, step)
+          == (is_done and clash_in(step, bookings[upper], bookings[lower], gap))
+      }
+    }
+  }
+}
+
+fn add_pair(edit clashes: List<Clash>, upper: Size, lower: Size, runs: [Span]) {
+  claim every clash in clashes {
+    (old clashes).has(clash) or (clash.upper == upper and clash.lower == lower)
+  }
+
+  claim every a: Size {
+    every b: Size {
+      every step: Int {
+        lists(clashes, a, b, step)
+          == (lists(old clashes, a, b, step)
+            or (a == upper and b == lower and has_step(runs, step)))
+      }
+    }
+  }
+
+  for steps in runs { clashes.push(Clash { upper, lower, steps }) }
+}
+
+// Returns every clash, earliest first.
+pub fn find(bookings: [Booking], gap: Meters) -> List<Clash> {
+  claim every clash in result { clash.upper < clash.lower < bookings.size }
+
+  // No clash is missed, and none is made up.
+  claim every lower in 0..bookings.size {
+    every upper in 0..lower {
+      every step: Int {
+        lists(result, upper, lower, step) == clash_in(step, bookings[upper], bookings[lower], gap)
+      }
+    }
+  }
+
+  var found = List<Clash>()
+  for lower in 0..bookings.size {
+    invariant every clash in found { clash.upper < clash.lower < bookings.size }
+    invariant lists_pairs_before(found, bookings, gap, lower, 0)
+
+    for upper in 0..lower {
+      invariant every clash in found { clash.upper < clash.lower < bookings.size }
+      invariant lists_pairs_before(found, bookings, gap, lower, upper)
+
+      add_pair(edit found, upper, lower, runs_between(bookings[upper], bookings[lower], gap))
+    }
+  }
+
+  found.sort_by_int(clash => clash.steps.first)
+  found
+}
+
+// The first step in which the two crews would be on the same piece of road, or none if they only
+// come too close.
+pub fn Clash.meeting(self, bookings: [Booking]) -> Int? {
+  a = bookings[@upper]
+  b = bookings[@lower]
+  for a_leg in a.job.legs {
+    if a_leg.steps(a.delay).intersection(@steps).is_empty() { continue }
+    for b_leg in b.job.legs {
+      overlap = clashing_steps(a_leg, a.delay, b_leg, b.delay, 0).intersection(@steps)
+      if not overlap.is_empty() { return overlap.first }
+    }
+  }
+
+  none
+}
+
+// The road that both crews use in the part of the clash that's in `steps`, or the road between them
+// if they share none.
+pub fn Clash.place(self, bookings: [Booking], steps: Span) -> Span {
+  during = @steps.intersection(steps)
+  a = bookings[@upper].road_used(during) else panic("a crew is on the road while it clashes")
+  b = bookings[@lower].road_used(during) else panic("a crew is on the road while it clashes")
+  shared = a.intersection(b)
+  Span { first: min(shared.first, shared.last), last: max(shared.first, shared.last) }
+}
