@@ -14,7 +14,7 @@ pub spec fn clash_in(step: Int, a: Booking, b: Booking, gap: Int) -> Bool {
   }
 }
 
-spec fn has_step(runs: [Span], step: Int) -> Bool {
+pub spec fn has_step(runs: [Span], step: Int) -> Bool {
   any run in runs { run.has(step) }
 }
 
@@ -33,7 +33,7 @@ fn add_run(edit runs: List<Span>, steps: Span) {
 }
 
 // Returns the runs of steps in which two crews clash, earliest first.
-fn runs_between(a: Booking, b: Booking, gap: Meters) -> List<Span> {
+pub fn runs_between(a: Booking, b: Booking, gap: Meters) -> List<Span> {
   claim every step: Int { has_step(result, step) == clash_in(step, a, b, gap) }
 
   var runs = List<Span>()

@@ -1,0 +1,87 @@
+// The tables that the command prints.
+
+import unicode
+import ./clashes { Clash }
+import ./geometry { Meters, steps_per_minute }
+import ./plan { Plan }
+import ./schedule { Booking }
+
+// What the command works out from a plan.
+pub data Outcome {
+  gap: Meters,
+  planned: List<Booking>,
+  planned_clashes: List<Clash>,
+  revised: List<Booking>,
+  remaining_clashes: List<Clash>,
+}
+
+pub fn Outcome.of(plan: Plan) -> Outcome {
+  planned = schedule.as_planned(plan)
+  revised = schedule.revise(plan)
+  Outcome {
+    gap: plan.gap,
+    planned_clashes: clashes.find(planned, plan.gap),
+    remaining_clashes: clashes.find(revised, plan.gap),
+    planned,
+    revised,
+  }
+}
+
+pub fn Outcome.tables(self) -> Text {
+  [
+    clash_table("Clashes as planned", @planned_clashes, @planned),
+    booking_table(@revised, @gap),
+    clash_table("Clashes that remain, between fixed jobs", @remaining_clashes, @revised),
+  ].join("\n")
+}
+
+fn minutes(step: Int) -> Text {
+  "{step / steps_per_minute}.{(step % steps_per_minute).zero_pad(2)}"
+}
+
+fn clash_table(title: Str, found: [Clash], bookings: [Booking]) -> Text {
+  if found.is_empty() { return "{title}: none\n" }
+
+  var rows: List<List<Text>> = [["Job", "With", "From min", "To min", "Where", "What happens"]]
+  for clash in found {
+    place = clash.place(bookings, clash.steps)
+    rows.push([
+      bookings[clash.upper].job.name,
+      bookings[clash.lower].job.name,
+      minutes(clash.steps.first),
+      minutes(clash.steps.last + 1),
+      "{place.first} to {place.last} m",
+      if clash.meeting(bookings) is some(step) { "meet at {minutes(step)}" } else { "too close" },
+    ])
+  }
+
+  "{title}: {found.size}\n" + unicode.format_table(rows, [:left, :left, :right, :right])
+}
+
+fn booking_table(bookings: [Booking], gap: Meters) -> Text {
+  if bookings.is_empty() { return "Revised plan: no jobs\n" }
+
+  var rows: List<List<Text>> = [["Job", "Priority", "Delay", "Start", "Finish", "Waits for"]]
+  for index, booking in bookings {
+    rows.push([
+      booking.job.name,
+      if booking.job.priority is :ranked(rank) { "{rank}" } else { "fixed" },
+      "{booking.delay}",
+      "{booking.job.start().minute + booking.delay}",
+      "{booking.job.finish().minute + booking.delay}",
+      waits_for(booking, bookings[..index], gap).join(", "),
+    ])
+  }
+
+  "Revised plan, in minutes:\n"
+    + unicode.format_table(rows, [:left, :right, :right, :right, :right])
+}
+
+// The names of the jobs that a delayed job would clash with if it started a minute sooner.
+fn waits_for(booking: Booking, above: [Booking], gap: Meters) -> List<Text> {
+  if booking.delay == 0 { return [] }
+  sooner = Booking { ..booking, delay: booking.delay - 1 }
+  above
+    .filter(other => not clashes.runs_between(other, sooner, gap).is_empty())
+    .map(other => other.job.name)
+}
