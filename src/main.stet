@@ -1,10 +1,11 @@
-// roadworks [PLAN]
+// roadworks [--as-planned] [--width N] [--height N] [PLAN]
 //
-// Reads a plan of roadworks, and prints its clashes and the delays that clear them.
+// Reads a plan of roadworks, and prints its clashes, the delays that clear them and a chart.
 
 import cli
 import io
 import system
+import ./chart { Cells }
 import ./plan
 import ./plan_file { Mistake }
 import ./report { Outcome }
@@ -12,6 +13,9 @@ import ./report { Outcome }
 // Finds where road crews would clash, and the smallest delays that clear them.
 data Options {
   plan: cli.FileOrDash?,  // the jobs on the road, or else standard input
+  as_planned: Bool,       // draw the chart without the delays
+  width: Cells = 72,      // the most columns of road in the chart
+  height: Cells = 40,     // the most rows of time in the chart
 }
 
 Options is cli.Cli { plan as "PLAN" }
@@ -42,7 +46,8 @@ fn main() -> u8 {
   }
 
   outcome = Outcome.of(given)
-  io.with_stdout(print => print(outcome.tables())) catch e {
+  text = outcome.tables() + outcome.chart(options.as_planned, options.width, options.height)
+  io.with_stdout(print => print(text)) catch e {
     return complain(exit_output_lost, "the output is incomplete: {e}")
   }
 

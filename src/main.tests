@@ -49,16 +49,26 @@ test "a clash between fixed jobs is reported, and the other jobs are still plann
       Down  Sweeper      0.75    0.81  20 to 25 m  meet at 0.75
 
       Revised plan, in minutes:
-      Job      Priority  Delay  Start  Finish  Waits for
-      Up          fixed      0      0       1
-      Down        fixed      0      0       1
-      Sweeper         1      1      1       4  Up, Down
+      Mark  Job      Priority  Delay  Start  Finish  Waits for
+      A     Up          fixed      0      0       1
+      B     Down        fixed      0      0       1
+      C     Sweeper         1      1      1       4  Up, Down
 
       Clashes that remain, between fixed jobs: 1
       Job  With  From min  To min  Where       What happens
       Up   Down      0.49    0.51  49 to 52 m  meet at 0.49
 
       """)
+  })
+}
+
+test "the chart can show the plan as it was given, at any size" with scenarios {
+  with_tool(() => {
+    expect not run_command("mill-road.plan").stdout.contains("##")
+    as_planned = run_command("mill-road.plan --as-planned --width 30 --height 12").stdout
+    expect as_planned.contains("Chart as planned:") and as_planned.contains("##")
+    expect as_planned.contains("A column is 80 m and a row is 30 min.")
+    expect run_command("mill-road.plan --width 9").exit_code == 2
   })
 }
 

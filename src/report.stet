@@ -1,6 +1,7 @@
-// The tables that the command prints.
+// The tables and the chart that the command prints.
 
 import unicode
+import ./chart { Cells }
 import ./clashes { Clash }
 import ./geometry { Meters, steps_per_minute }
 import ./plan { Plan }
@@ -35,6 +36,17 @@ pub fn Outcome.tables(self) -> Text {
   ].join("\n")
 }
 
+// Returns the chart under a blank line and its title, or nothing if there are no jobs.
+pub fn Outcome.chart(self, as_planned: Bool, width: Cells, height: Cells) -> Text {
+  (title, drawing) = if as_planned {
+    ("Chart as planned", chart.draw(@planned, @planned_clashes, width, height))
+  } else {
+    ("Revised chart", chart.draw(@revised, @remaining_clashes, width, height))
+  }
+
+  if drawing is some(text) { "\n{title}:\n{text}" } else { "" }
+}
+
 fn minutes(step: Int) -> Text {
   "{step / steps_per_minute}.{(step % steps_per_minute).zero_pad(2)}"
 }
@@ -61,9 +73,12 @@ fn clash_table(title: Str, found: [Clash], bookings: [Booking]) -> Text {
 fn booking_table(bookings: [Booking], gap: Meters) -> Text {
   if bookings.is_empty() { return "Revised plan: no jobs\n" }
 
-  var rows: List<List<Text>> = [["Job", "Priority", "Delay", "Start", "Finish", "Waits for"]]
+  var rows: List<List<Text>> = [
+    ["Mark", "Job", "Priority", "Delay", "Start", "Finish", "Waits for"],
+  ]
   for index, booking in bookings {
     rows.push([
+      "{Char(chart.mark(index))}",
       booking.job.name,
       if booking.job.priority is :ranked(rank) { "{rank}" } else { "fixed" },
       "{booking.delay}",
@@ -74,7 +89,7 @@ fn booking_table(bookings: [Booking], gap: Meters) -> Text {
   }
 
   "Revised plan, in minutes:\n"
-    + unicode.format_table(rows, [:left, :right, :right, :right, :right])
+    + unicode.format_table(rows, [:left, :left, :right, :right, :right, :right])
 }
 
 // The names of the jobs that a delayed job would clash with if it started a minute sooner.
