@@ -1,8 +1,9 @@
 // Draws the crews as text, with distance across and time down.
 
 import ./clashes { Clash }
-import ./geometry { Span, steps_per_minute }
+import ./geometry { steps_per_minute }
 import ./schedule { Booking }
+import ./spans { Span }
 
 // The most columns or rows that a chart may take.
 pub type Cells = Int where 10 <= it <= 1000

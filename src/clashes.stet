@@ -1,7 +1,8 @@
 // Finds when and where crews would run into each other or work too close.
 
-import ./geometry { Meters, Span, clashing_steps, legs_clash_in }
+import ./geometry { Meters, clashing_steps, legs_clash_in }
 import ./schedule { Booking }
+import ./spans { Span, covers }
 
 // An unbroken run of steps in which two crews are too close. `upper` and `lower` are their places
 // in the list of bookings.
@@ -14,32 +15,15 @@ pub spec fn clash_in(step: Int, a: Booking, b: Booking, gap: Int) -> Bool {
   }
 }
 
-pub spec fn has_step(runs: [Span], step: Int) -> Bool {
-  any run in runs { run.has(step) }
-}
-
-// A clash that carries on from one leg into the next is still one clash.
-fn add_run(edit runs: List<Span>, steps: Span) {
-  claim every step: Int {
-    has_step(runs, step) == (has_step(old runs, step) or steps.has(step))
-  }
-
-  if steps.is_empty() { return }
-  if runs.last() is some(last) and not last.is_empty() and last.last + 1 == steps.first {
-    runs[runs.size - 1] = last.hull(steps)
-  } else {
-    runs.push(steps)
-  }
-}
-
-// Returns the runs of steps in which two crews clash, earliest first.
+// Returns the runs of steps in which two crews clash, earliest first. A clash that carries on from
+// one leg into the next is one run.
 pub fn runs_between(a: Booking, b: Booking, gap: Meters) -> List<Span> {
-  claim every step: Int { has_step(result, step) == clash_in(step, a, b, gap) }
+  claim every step: Int { covers(result, step) == clash_in(step, a, b, gap) }
 
   var runs = List<Span>()
   for a_leg in a.job.legs {
     for b_leg in b.job.legs {
-      add_run(edit runs, clashing_steps(a_leg, a.delay, b_leg, b.delay, gap))
+      spans.add(edit runs, clashing_steps(a_leg, a.delay, b_leg, b.delay, gap))
     }
   }
 
@@ -80,8 +64,7 @@ fn add_pair(edit clashes: List<Clash>, upper: Size, lower: Size, runs: [Span]) {
     every b: Size {
       every step: Int {
         lists(clashes, a, b, step)
-          == (lists(old clashes, a, b, step)
-            or (a == upper and b == lower and has_step(runs, step)))
+          == (lists(old clashes, a, b, step) or (a == upper and b == lower and covers(runs, step)))
       }
     }
   }

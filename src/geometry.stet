@@ -5,6 +5,8 @@
 
 part proofs/geometry
 
+import ./spans { Span }
+
 // With this limit, a distance multiplied by a duration fits in an Int. It's a million kilometers,
 // or 1,900 years.
 pub const max_number = 1_000_000_000
@@ -61,36 +63,6 @@ pub spec fn too_close(a: Leg, a_delay: Int, b: Leg, b_delay: Int, gap: Int, now:
 pub spec fn legs_clash(a: Leg, a_delay: Int, b: Leg, b_delay: Int, gap: Int) -> Bool {
   opaque
   any now: Instant { too_close(a, a_delay, b, b_delay, gap, now) }
-}
-
-// The whole numbers from `first` to `last`. It's empty if `last` is below `first`.
-pub data Span { first: Int, last: Int }
-
-pub fn Span.has(self, n: Int) -> Bool { @first <= n <= @last }
-pub fn Span.is_empty(self) -> Bool { @last < @first }
-fn Span.plus(self, n: Int) -> Span { Span { first: @first + n, last: @last + n } }
-fn Span.negated(self) -> Span { Span { first: -@last, last: -@first } }
-
-pub fn Span.intersection(self, other: Span) -> Span {
-  Span { first: max(@first, other.first), last: min(@last, other.last) }
-}
-
-// The smallest span that holds both. Neither may be empty.
-pub fn Span.hull(self, other: Span) -> Span {
-  Span { first: min(@first, other.first), last: max(@last, other.last) }
-}
-
-// Keeps the numbers n for which `base + slope * n` is positive.
-fn Span.where_positive(self, base: i128, slope: i128) -> Span {
-  claim every n: Int { result.has(n) == (@has(n) and base + slope * n > 0) }
-
-  if @is_empty() { return self }
-  match (base + slope * @first > 0, base + slope * @last > 0) {
-    (true, true) => self
-    (false, true) => Span { first: Int((-base).floor_div(slope) + 1), last: @last }
-    (true, false) => Span { first: @first, last: Int((base - 1).floor_div(-slope)) }
-    (false, false) => Span { first: 1, last: 0 }
-  }
 }
 
 // Keeps the shifts of b at which, while both legs are under way, a's far end plus the gap gets

@@ -1,7 +1,8 @@
 // Delays each job just enough to clear the jobs above it.
 
-import ./geometry { Leg, Meters, Span, clashing_delays, legs_clash }
+import ./geometry { Leg, Meters, clashing_delays, legs_clash }
 import ./plan { Job, Plan }
+import ./spans { Span, covers }
 
 // A job, moved later as a whole by `delay` minutes.
 pub data Booking { job: Job, delay: Int }
@@ -29,41 +30,19 @@ spec fn is_blocked(booked: [Booking], job: Job, delay: Int, gap: Int) -> Bool {
   any other in booked { jobs_clash(other.job, other.delay, job, delay, gap) }
 }
 
-spec fn covers(spans: [Span], n: Int) -> Bool {
-  any span in spans { span.first <= n <= span.last }
-}
-
-// Returns the first number from 0 on that's in none of the spans.
-fn first_uncovered(spans: [Span]) -> Int {
-  claim result >= 0 and not covers(spans, result)
-  claim every n in 0..result { covers(spans, n) }
-
-  in_order = spans.sorted_by(span => span.first)
-  var candidate = 0
-  for at, span in in_order {
-    invariant candidate >= 0 and every n in 0..candidate { covers(spans, n) }
-    invariant every passed in in_order[..at] { passed.last < candidate }
-
-    if span.first > candidate { break }
-    candidate = max(candidate, span.last + 1)
-  }
-
-  candidate
-}
-
 // Adds the delays at which `job` would clash with `other`.
-fn add_clashing_delays(edit spans: List<Span>, other: Booking, job: Job, gap: Meters) {
+fn add_clashing_delays(edit blocked: List<Span>, other: Booking, job: Job, gap: Meters) {
   claim every delay: Int {
     if delay >= 0 {
-      covers(spans, delay)
-        == (covers(old spans, delay) or jobs_clash(other.job, other.delay, job, delay, gap))
+      covers(blocked, delay)
+        == (covers(old blocked, delay) or jobs_clash(other.job, other.delay, job, delay, gap))
     }
   }
 
   for other_leg in other.job.legs {
     for leg in job.legs {
       span = clashing_delays(other_leg, other.delay, leg, gap)
-      if not span.is_empty() and span.last >= 0 { spans.push(span) }
+      if span.last >= 0 { spans.add(edit blocked, span) }
     }
   }
 }
@@ -74,18 +53,18 @@ fn smallest_delay(booked: [Booking], job: Job, gap: Meters) -> Int {
   claim result >= 0 and not is_blocked(booked, job, result, gap)
   claim every delay in 0..result { is_blocked(booked, job, delay, gap) }
 
-  var spans = List<Span>()
+  var blocked = List<Span>()
   for at, other in booked {
     invariant every delay: Int {
       if delay >= 0 {
-        covers(spans, delay) == is_blocked(booked[..at], job, delay, gap)
+        covers(blocked, delay) == is_blocked(booked[..at], job, delay, gap)
       }
     }
 
-    add_clashing_delays(edit spans, other, job, gap)
+    add_clashing_delays(edit blocked, other, job, gap)
   }
 
-  first_uncovered(spans)
+  spans.first_uncovered(blocked)
 }
 
 // Returns a booking for each of the plan's jobs, in the same order.

@@ -1,0 +1,67 @@
+// Unbroken runs of whole numbers, such as delays, steps of time or meter marks.
+
+// The whole numbers from `first` to `last`. It's empty if `last` is below `first`.
+pub data Span { first: Int, last: Int }
+
+pub fn Span.has(self, n: Int) -> Bool { @first <= n <= @last }
+pub fn Span.is_empty(self) -> Bool { @last < @first }
+pub fn Span.plus(self, n: Int) -> Span { Span { first: @first + n, last: @last + n } }
+pub fn Span.negated(self) -> Span { Span { first: -@last, last: -@first } }
+
+pub fn Span.intersection(self, other: Span) -> Span {
+  Span { first: max(@first, other.first), last: min(@last, other.last) }
+}
+
+// The smallest span that holds both. Neither may be empty.
+pub fn Span.hull(self, other: Span) -> Span {
+  Span { first: min(@first, other.first), last: max(@last, other.last) }
+}
+
+// Keeps the numbers n for which `base + slope * n` is positive.
+pub fn Span.where_positive(self, base: i128, slope: i128) -> Span {
+  claim every n: Int { result.has(n) == (@has(n) and base + slope * n > 0) }
+
+  if @is_empty() { return self }
+  match (base + slope * @first > 0, base + slope * @last > 0) {
+    (true, true) => self
+    (false, true) => Span { first: Int((-base).floor_div(slope) + 1), last: @last }
+    (true, false) => Span { first: @first, last: Int((base - 1).floor_div(-slope)) }
+    (false, false) => Span { first: 1, last: 0 }
+  }
+}
+
+pub spec fn covers(spans: [Span], n: Int) -> Bool {
+  any span in spans { span.first <= n <= span.last }
+}
+
+// Returns the first number from 0 on that's in none of the spans.
+pub fn first_uncovered(spans: [Span]) -> Int {
+  claim result >= 0 and not covers(spans, result)
+  claim every n in 0..result { covers(spans, n) }
+
+  in_order = spans.sorted_by(span => span.first)
+  var candidate = 0
+  for at, span in in_order {
+    invariant candidate >= 0 and every n in 0..candidate { covers(spans, n) }
+    invariant every passed in in_order[..at] { passed.last < candidate }
+
+    if span.first > candidate { break }
+    candidate = max(candidate, span.last + 1)
+  }
+
+  candidate
+}
+
+// Adds a span to a list, joining it to the last one if no number lies between them.
+pub fn add(edit spans: List<Span>, span: Span) {
+  claim every n: Int { covers(spans, n) == (covers(old spans, n) or span.has(n)) }
+
+  if span.is_empty() { return }
+  if spans.last() is some(last) and not last.is_empty() and last.touches(span) {
+    spans[spans.size - 1] = last.hull(span)
+  } else {
+    spans.push(span)
+  }
+}
+
+fn Span.touches(self, other: Span) -> Bool { @first <= other.last + 1 and other.first <= @last + 1 }
