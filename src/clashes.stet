@@ -10,6 +10,9 @@ pub data Clash { upper: Size, lower: Size, steps: Span }
 
 pub spec fn clash_in(step: Int, a: Booking, b: Booking, gap: Int) -> Bool {
   opaque
+
+  claim if result { schedule.jobs_clash(a.job, a.delay, b.job, b.delay, gap) }
+
   any a_leg in a.job.legs {
     any b_leg in b.job.legs { legs_clash_in(step, a_leg, a.delay, b_leg, b.delay, gap) }
   }
@@ -19,6 +22,7 @@ pub spec fn clash_in(step: Int, a: Booking, b: Booking, gap: Int) -> Bool {
 // one leg into the next is one run.
 pub fn runs_between(a: Booking, b: Booking, gap: Meters) -> List<Span> {
   claim every step: Int { covers(result, step) == clash_in(step, a, b, gap) }
+  claim every run in result { not run.is_empty() }
 
   var runs = List<Span>()
   for a_leg in a.job.legs {
@@ -28,6 +32,10 @@ pub fn runs_between(a: Booking, b: Booking, gap: Meters) -> List<Span> {
   }
 
   runs
+}
+
+pub spec fn is_well_formed(clash: Clash, bookings: Int) -> Bool {
+  clash.upper < clash.lower < bookings and clash.steps.first <= clash.steps.last
 }
 
 pub spec fn lists(clashes: [Clash], upper: Int, lower: Int, step: Int) -> Bool {
@@ -57,7 +65,8 @@ spec fn lists_pairs_before(
 
 fn add_pair(edit clashes: List<Clash>, upper: Size, lower: Size, runs: [Span]) {
   claim every clash in clashes {
-    (old clashes).has(clash) or (clash.upper == upper and clash.lower == lower)
+    (old clashes).has(clash)
+      or (clash.upper == upper and clash.lower == lower and runs.has(clash.steps))
   }
 
   claim every a: Size {
@@ -74,7 +83,7 @@ fn add_pair(edit clashes: List<Clash>, upper: Size, lower: Size, runs: [Span]) {
 
 // Returns every clash, earliest first.
 pub fn find(bookings: [Booking], gap: Meters) -> List<Clash> {
-  claim every clash in result { clash.upper < clash.lower < bookings.size }
+  claim every clash in result { is_well_formed(clash, bookings.size) }
 
   // No clash is missed, and none is made up.
   claim every lower in 0..bookings.size {
@@ -87,11 +96,11 @@ pub fn find(bookings: [Booking], gap: Meters) -> List<Clash> {
 
   var found = List<Clash>()
   for lower in 0..bookings.size {
-    invariant every clash in found { clash.upper < clash.lower < bookings.size }
+    invariant every clash in found { is_well_formed(clash, bookings.size) }
     invariant lists_pairs_before(found, bookings, gap, lower, 0)
 
     for upper in 0..lower {
-      invariant every clash in found { clash.upper < clash.lower < bookings.size }
+      invariant every clash in found { is_well_formed(clash, bookings.size) }
       invariant lists_pairs_before(found, bookings, gap, lower, upper)
 
       add_pair(edit found, upper, lower, runs_between(bookings[upper], bookings[lower], gap))

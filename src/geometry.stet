@@ -119,6 +119,9 @@ pub spec fn is_in_step(now: Instant, step: Int) -> Bool {
 
 pub spec fn legs_clash_in(step: Int, a: Leg, a_delay: Int, b: Leg, b_delay: Int, gap: Int) -> Bool {
   opaque
+
+  claim if result { legs_clash(a, a_delay, b, b_delay, gap) }
+
   any now: Instant {
     is_in_step(now, step) and too_close(a, a_delay, b, b_delay, gap, now)
   }

@@ -16,17 +16,23 @@ pub fn Job.start(self) -> Point { @legs[0].start }
 pub fn Job.finish(self) -> Point { @legs[@legs.size - 1].end }
 
 // A lower number goes first, and fixed jobs go before all others.
-pub fn Job.precedence(self) -> Int {
+fn Job.precedence(self) -> Int {
   match @priority {
     :fixed => 0
     :ranked(rank) => rank
   }
 }
 
+pub spec fn may_go_before(a: Priority, b: Priority) -> Bool {
+  a is :fixed or (a is :ranked(a_rank) and b is :ranked(b_rank) and a_rank <= b_rank)
+}
+
 // `gap` is the clear road that any two crews have to keep between them.
 pub type Plan { pub readonly gap: Meters, pub readonly jobs: List<Job> }
   claim every later in 0..@jobs.size {
-    every earlier in 0..later { @jobs[earlier].precedence() <= @jobs[later].precedence() }
+    every earlier in 0..later {
+      may_go_before(@jobs[earlier].priority, @jobs[later].priority)
+    }
   }
 
 // Jobs of equal priority stay in the order that they're given in.

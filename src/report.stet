@@ -17,6 +17,13 @@ pub data Outcome {
 }
 
 pub fn Outcome.of(plan: Plan) -> Outcome {
+  // The scheduler and the search for clashes agree: all that's left is between fixed jobs.
+  claim every clash in result.remaining_clashes {
+    result.revised[clash.upper].job.is_fixed() and result.revised[clash.lower].job.is_fixed()
+  } by {
+    prove clashes.lists(result.remaining_clashes, clash.upper, clash.lower, clash.steps.first)
+  }
+
   planned = schedule.as_planned(plan)
   revised = schedule.revise(plan)
   Outcome {

@@ -55,6 +55,7 @@ pub fn first_uncovered(spans: [Span]) -> Int {
 // Adds a span to a list, joining it to the last one if no number lies between them.
 pub fn add(edit spans: List<Span>, span: Span) {
   claim every n: Int { covers(spans, n) == (covers(old spans, n) or span.has(n)) }
+  claim if (old spans).all(each => not each.is_empty()) { spans.all(each => not each.is_empty()) }
 
   if span.is_empty() { return }
   if spans.last() is some(last) and not last.is_empty() and last.touches(span) {
