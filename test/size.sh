@@ -1,0 +1,34 @@
+#!/bin/sh
+# Runs the built program, $PROGRAM, on large plans whose answers are known.
+set -eu
+
+expect_line() {
+  grep -qE -- "$1" out || { echo "expected a line that matches '$1'"; exit 1; }
+}
+
+# A thousand jobs all want the same spot for the longest time allowed, so every pair clashes.
+awk 'BEGIN {
+  print "gap 1000000000 m"
+  for (n = 1; n <= 1000; n++) {
+    printf "job J%d\npriority %d\nlength 1000000000 m\n", n, n
+    print "start 0 min at 1000000000 m\nfinish 1000000000 min at 1000000000 m"
+  }
+}' | "$PROGRAM" --width 1000 --height 1000 > out
+expect_line '^Clashes as planned: 499500$'
+expect_line ' J1000 +1000 +999000000000 +999000000000 +1000000000000 +J999$'
+expect_line '^Clashes that remain, between fixed jobs: none$'
+
+# Five crews do 100 m a day for a year, and stand still for the 1,000 minutes of each night. To stay
+# 100 m behind another, a crew has to start a whole day after it.
+awk 'BEGIN {
+  print "gap 50 m"
+  for (n = 1; n <= 5; n++) {
+    printf "job J%d\npriority %d\nlength 50 m\nstart 0 min at 0 m\n", n, n
+    for (day = 1; day < 365; day++) {
+      printf "pause %d to %d min at %d m\n", day * 1440 - 1000, day * 1440, day * 100
+    }
+    printf "finish %d min at 36500 m\n", 365 * 1440 - 1000
+  }
+}' | "$PROGRAM" > out
+expect_line '^Clashes as planned: 10$'
+expect_line ' J5 +5 +5760 +5760 +530360 +J4$'
