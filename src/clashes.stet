@@ -96,11 +96,9 @@ pub fn find(bookings: [Booking], gap: Meters) -> List<Clash> {
 
   var found = List<Clash>()
   for lower in 0..bookings.size {
-    invariant every clash in found { is_well_formed(clash, bookings.size) }
     invariant lists_pairs_before(found, bookings, gap, lower, 0)
 
     for upper in 0..lower {
-      invariant every clash in found { is_well_formed(clash, bookings.size) }
       invariant lists_pairs_before(found, bookings, gap, lower, upper)
 
       add_pair(edit found, upper, lower, runs_between(bookings[upper], bookings[lower], gap))

@@ -42,6 +42,7 @@ pub fn first_uncovered(spans: [Span]) -> Int {
   in_order = spans.sorted_by(span => span.first)
   var candidate = 0
   for at, span in in_order {
+    // Every number that has been skipped is in some span.
     invariant candidate >= 0 and every n in 0..candidate { covers(spans, n) }
     invariant every passed in in_order[..at] { passed.last < candidate }
 

@@ -85,11 +85,10 @@ proof fn corners_are_the_peak(a: Leg, a_delay: Int, b: Leg, b_delay: Int, gap: I
   reach = a_corner.meter + a.length + gap - b_corner.meter
   at_b_corner = reach * a.duration() + a.travel() * (b_time - a_time)
   at_a_corner = reach * b.duration() + b.travel() * (b_time - a_time)
-  prove base + slope * a_time == at_a_corner * a.duration() by { cases slope >= 0 }
-  prove base + slope * b_time == at_b_corner * b.duration() by { cases slope >= 0 }
+  prove base + slope * a_time == at_a_corner * a.duration()
+  prove base + slope * b_time == at_b_corner * b.duration()
   scaling_keeps_sign(at_a_corner, a.duration())
   scaling_keeps_sign(at_b_corner, b.duration())
-  prove corners_reach(a, b, gap, b_delay - a_delay) == (at_a_corner > 0 and at_b_corner > 0)
   peak_of_overlap(
     base,
     slope,
@@ -122,6 +121,8 @@ proof fn no_instant_is_missed(a: Leg, a_delay: Int, b: Leg, b_delay: Int, gap: I
 
   from = both_started(a, a_delay, b, b_delay)
   to = either_ended(a, a_delay, b, b_delay)
+
+  // Each crew's reach is a line that's positive now, and so is positive at its peak.
   reach_is_a_line(a, a_delay, b, b_delay, gap, now)
   reach_is_a_line(b, b_delay, a, a_delay, gap, now)
   peak_is_highest(margin(a, a_delay, b, b_delay, gap), gain(a, b), from, to, now)
@@ -150,7 +151,6 @@ proof fn some_instant_clashes(a: Leg, a_delay: Int, b: Leg, b_delay: Int, gap: I
   reach_is_a_line(b, b_delay, a, a_delay, gap, now)
   prove is_under_way(a, a_delay, now) and is_under_way(b, b_delay, now)
   prove too_close(a, a_delay, b, b_delay, gap, now)
-  prove too_close(b, b_delay, a, a_delay, gap, now)
 }
 
 proof fn corners_decide(a: Leg, a_delay: Int, b: Leg, b_delay: Int, gap: Int) {
@@ -164,6 +164,7 @@ proof fn corners_decide(a: Leg, a_delay: Int, b: Leg, b_delay: Int, gap: Int) {
       }
     }
   } else if gain(a, b) >= 0 {
+    // The instant is found from the side of whichever crew is gaining.
     some_instant_clashes(a, a_delay, b, b_delay, gap)
   } else {
     some_instant_clashes(b, b_delay, a, a_delay, gap)
@@ -203,7 +204,7 @@ proof fn no_step_is_missed(
   under_way_all_step(step, a, a_delay, now)
   under_way_all_step(step, b, b_delay, now)
   reach_is_a_line(a, a_delay, b, b_delay, gap, now)
-  reach_is_a_line(b, b_delay, a, a_delay, gap, now)
+  reach_is_a_line(b, b_delay, a, a_delay, gap, now)  // The same holds from b's side.
   peak_is_highest(100 * margin(a, a_delay, b, b_delay, gap), gain(a, b), step, step + 1, in_steps)
   peak_is_highest(100 * margin(b, b_delay, a, a_delay, gap), gain(b, a), step, step + 1, in_steps)
 }
@@ -222,20 +223,17 @@ proof fn some_instant_of_step_clashes(
 
   rising = margin(a, a_delay, b, b_delay, gap)
   falling = margin(b, b_delay, a, a_delay, gap)
-  prove rising + falling == (a.length + b.length + 2 * gap) * a.duration() * b.duration()
   prove rising + falling > 0
   prove gain(b, a) == -gain(a, b)
   prove 100 * rising + gain(a, b) * (step + 1) > 0
   prove 100 * falling - gain(a, b) * step > 0
   in_steps = both_positive_at(100 * rising, 100 * falling, gain(a, b), step, step + 1)
   now = Instant { ticks: in_steps.ticks, per_minute: 100 * in_steps.per_minute }
-  prove is_in_step(now, step)
   under_way_all_step(step, a, a_delay, now)
   under_way_all_step(step, b, b_delay, now)
   reach_is_a_line(a, a_delay, b, b_delay, gap, now)
   reach_is_a_line(b, b_delay, a, a_delay, gap, now)
   prove too_close(a, a_delay, b, b_delay, gap, now)
-  prove too_close(b, b_delay, a, a_delay, gap, now)
 }
 
 proof fn edges_decide(step: Int, a: Leg, a_delay: Int, b: Leg, b_delay: Int, gap: Int) {
