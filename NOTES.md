@@ -16,3 +16,17 @@
 4. Fixed jobs never move, and every clash between them is reported.
 5. A delay only moves a job later. No job is lost, brought forward, sped up or sent elsewhere.
 6. A plan with a mistake in it is refused, and never scheduled by a guess.
+
+## Other rules that a user would notice
+- Exactly the gap is far enough, and a crew may start at the minute that another finishes.
+- A delay moves the whole job, pauses included. A crew that's waiting to start takes up no road.
+- Priority says who gives way, and not who works first: a lower job goes earlier if it fits there.
+- A crew may turn back or change speed at a pause, and a pause may take no time.
+- The gap comes before the first job. Names are unique, a length is at least 1 m, and a job lasts at
+  least a minute. The first mistake that's found ends the run.
+- The limit of 1,000,000,000 keeps the arithmetic exact. Delays may take a job beyond it.
+- A clash's times are rounded outward to a hundredth of a minute, and its place to a meter. Two
+  clashes of the same crews with no clear hundredth between them are listed as one.
+- A clash's place is the road that both crews use during it, or the road between them if they share
+  none.
+- A crew marks every cell of the chart that it touches. The letters start again after 52 jobs.
