@@ -81,18 +81,22 @@ fn add_pair(edit clashes: List<Clash>, upper: Size, lower: Size, runs: [Span]) {
   for steps in runs { clashes.push(Clash { upper, lower, steps }) }
 }
 
-// Returns every clash, earliest first.
-pub fn find(bookings: [Booking], gap: Meters) -> List<Clash> {
-  claim every clash in result { is_well_formed(clash, bookings.size) }
-
-  // No clash is missed, and none is made up.
-  claim every lower in 0..bookings.size {
-    every upper in 0..lower {
-      every step: Int {
-        lists(result, upper, lower, step) == clash_in(step, bookings[upper], bookings[lower], gap)
+// No clash is missed, and none is made up.
+pub spec fn lists_exactly(clashes: [Clash], bookings: [Booking], gap: Int) -> Bool {
+  (every clash in clashes { is_well_formed(clash, bookings.size) })
+    and every lower in 0..bookings.size {
+      every upper in 0..lower {
+        every step: Int {
+          lists(clashes, upper, lower, step)
+            == clash_in(step, bookings[upper], bookings[lower], gap)
+        }
       }
     }
-  }
+}
+
+// Returns every clash, earliest first.
+pub fn find(bookings: [Booking], gap: Meters) -> List<Clash> {
+  claim lists_exactly(result, bookings, gap)
 
   var found = List<Clash>()
   for lower in 0..bookings.size {

@@ -7,19 +7,32 @@ import ./geometry { Meters, steps_per_minute }
 import ./plan { Plan }
 import ./schedule { Booking }
 
-// What the command works out from a plan.
-pub data Outcome {
-  gap: Meters,
-  planned: List<Booking>,
-  planned_clashes: List<Clash>,
-  revised: List<Booking>,
-  remaining_clashes: List<Clash>,
+// What the command works out from a plan. Other modules can only get one from `Outcome.of`.
+pub type Outcome {
+  pub readonly gap: Meters,
+  pub readonly planned: List<Booking>,
+  pub readonly planned_clashes: List<Clash>,
+  pub readonly revised: List<Booking>,
+  pub readonly remaining_clashes: List<Clash>,
 }
 
 pub fn Outcome.of(plan: Plan) -> Outcome {
+  claim result.gap == plan.gap
+
+  // The plan as it was given, and all of its clashes.
+  claim schedule.keeps_jobs(result.planned, plan)
+  claim every booking in result.planned { booking.delay == 0 }
+  claim clashes.lists_exactly(result.planned_clashes, result.planned, plan.gap)
+
+  // The revised plan, and all of its clashes.
+  claim schedule.keeps_jobs(result.revised, plan)
+  claim schedule.wastes_no_minute(result.revised, plan.gap)
+  claim schedule.only_fixed_jobs_clash(result.revised, plan.gap)
+  claim clashes.lists_exactly(result.remaining_clashes, result.revised, plan.gap)
+
   // The scheduler and the search for clashes agree: all that's left is between fixed jobs.
   claim every clash in result.remaining_clashes {
-    result.revised[clash.upper].job.is_fixed() and result.revised[clash.lower].job.is_fixed()
+    plan.jobs[clash.upper].priority is :fixed and plan.jobs[clash.lower].priority is :fixed
   } by {
     prove clashes.lists(result.remaining_clashes, clash.upper, clash.lower, clash.steps.first)
   }

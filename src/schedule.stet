@@ -67,29 +67,38 @@ fn smallest_delay(booked: [Booking], job: Job, gap: Meters) -> Int {
   spans.first_uncovered(blocked)
 }
 
-// Returns a booking for each of the plan's jobs, in the same order.
-pub fn revise(plan: Plan) -> List<Booking> {
-  // No job is lost, changed or brought forward, and fixed jobs never move.
-  claim result.size == plan.jobs.size
-  claim every i, booking in result { booking.job == plan.jobs[i] and booking.delay >= 0 }
-  claim every booking in result {
-    if booking.job.priority is :fixed { booking.delay == 0 }
+// There's a booking for each of the plan's jobs, in the same order. No job is lost, changed or
+// brought forward, and fixed jobs never move.
+pub spec fn keeps_jobs(bookings: [Booking], plan: Plan) -> Bool {
+  bookings.size == plan.jobs.size and every i, booking in bookings {
+    booking.job == plan.jobs[i]
+      and booking.delay >= 0
+      and if booking.job.priority is :fixed { booking.delay == 0 }
   }
+}
 
-  // Any shorter delay would clash with a job above.
-  claim every i, booking in result {
-    every shorter in 0..booking.delay { is_blocked(result[..i], booking.job, shorter, plan.gap) }
+// Any shorter delay would clash with a job above.
+pub spec fn wastes_no_minute(bookings: [Booking], gap: Int) -> Bool {
+  every i, booking in bookings {
+    every shorter in 0..booking.delay { is_blocked(bookings[..i], booking.job, shorter, gap) }
   }
+}
 
-  // Two crews are never sent into each other unless neither could be moved.
-  claim every i, b in result {
-    every a in result[..i] {
-      if jobs_clash(a.job, a.delay, b.job, b.delay, plan.gap) {
+// Two crews are never sent into each other unless neither could be moved.
+pub spec fn only_fixed_jobs_clash(bookings: [Booking], gap: Int) -> Bool {
+  every i, b in bookings {
+    every a in bookings[..i] {
+      if jobs_clash(a.job, a.delay, b.job, b.delay, gap) {
         a.job.priority is :fixed and b.job.priority is :fixed
       }
     }
   }
+}
 
+pub fn revise(plan: Plan) -> List<Booking> {
+  claim keeps_jobs(result, plan)
+  claim wastes_no_minute(result, plan.gap)
+  claim only_fixed_jobs_clash(result, plan.gap)
   claim terminates
 
   var booked = List<Booking>()
