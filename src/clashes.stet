@@ -1,5 +1,7 @@
 // Finds when and where crews would run into each other or work too close.
 
+part proofs/clashes
+
 import ./geometry { Meters, clashing_steps, legs_clash_in }
 import ./schedule { Booking }
 import ./spans { Span, covers }
@@ -92,6 +94,10 @@ pub spec fn lists_exactly(clashes: [Clash], bookings: [Booking], gap: Int) -> Bo
         }
       }
     }
+}
+
+pub spec fn lists_pair(clashes: [Clash], upper: Int, lower: Int) -> Bool {
+  any clash in clashes { clash.upper == upper and clash.lower == lower }
 }
 
 // Returns every clash, earliest first.

@@ -5,7 +5,7 @@ import ./chart { Cells }
 import ./clashes { Clash }
 import ./geometry { Meters, steps_per_minute }
 import ./plan { Plan }
-import ./schedule { Booking }
+import ./schedule { Booking, jobs_clash }
 
 // What the command works out from a plan. Other modules can only get one from `Outcome.of`.
 pub type Outcome {
@@ -35,6 +35,26 @@ pub fn Outcome.of(plan: Plan) -> Outcome {
     plan.jobs[clash.upper].priority is :fixed and plan.jobs[clash.lower].priority is :fixed
   } by {
     prove clashes.lists(result.remaining_clashes, clash.upper, clash.lower, clash.steps.first)
+  }
+
+  // A pair of jobs is listed just if they're too close at some instant, without regard to steps.
+  claim every lower, b in plan.jobs {
+    every upper, a in plan.jobs[..lower] {
+      clashes.lists_pair(result.planned_clashes, upper, lower) == jobs_clash(a, 0, b, 0, plan.gap)
+    }
+  } by {
+    clashes.pair_is_listed(result.planned_clashes, result.planned, plan.gap, upper, lower)
+  }
+
+  // No crew is sent into a clash without a warning.
+  claim every lower, b in result.revised {
+    every upper, a in result.revised[..lower] {
+      if jobs_clash(a.job, a.delay, b.job, b.delay, plan.gap) {
+        clashes.lists_pair(result.remaining_clashes, upper, lower)
+      }
+    }
+  } by {
+    clashes.pair_is_listed(result.remaining_clashes, result.revised, plan.gap, upper, lower)
   }
 
   planned = schedule.as_planned(plan)

@@ -255,3 +255,20 @@ proof fn edges_decide(step: Int, a: Leg, a_delay: Int, b: Leg, b_delay: Int, gap
     some_instant_of_step_clashes(step, b, b_delay, a, a_delay, gap)
   }
 }
+
+// Every instant is in some step, so no clash can slip between two of them.
+pub proof fn clash_has_a_step(a: Leg, b: Leg, b_delay: Int, gap: Int) {
+  require legs_clash(a, 0, b, b_delay, gap)
+  claim any step: Int { legs_clash_in(step, a, 0, b, b_delay, gap) }
+
+  prove every now: Instant {
+    if too_close(a, 0, b, b_delay, gap, now) {
+      any step: Int { legs_clash_in(step, a, 0, b, b_delay, gap) }
+    }
+  } by {
+    step = (100 * now.ticks).floor_div(now.per_minute)
+    prove is_in_step(now, step)
+    under_way_all_step(step, a, 0, now)
+    prove legs_clash_in(step, a, 0, b, b_delay, gap)
+  }
+}
