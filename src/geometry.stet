@@ -109,6 +109,17 @@ pub fn clashing_delays(a: Leg, a_delay: Int, b: Leg, gap: Meters) -> Span {
   clashing_shifts(a, b, gap).plus(a_delay)
 }
 
+pub fn is_clash(a: Leg, a_delay: Int, b: Leg, b_delay: Int, gap: Meters) -> Bool {
+  claim result == legs_clash(a, a_delay, b, b_delay, gap) by {
+    corners_decide(a, a_delay, b, b_delay, gap)
+  }
+
+  // Most legs share no time, and that's much quicker to see.
+  shift = b_delay - a_delay
+  a.start.minute - b.end.minute < shift < a.end.minute - b.start.minute
+    and clashing_shifts(a, b, gap).has(shift)
+}
+
 // Clashes are reported in steps of a hundredth of a minute. Step n lasts from n / 100 to
 // (n + 1) / 100, and counts if there's a clash at any instant in it.
 pub const steps_per_minute = 100

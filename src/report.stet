@@ -124,19 +124,10 @@ fn booking_table(bookings: [Booking], gap: Meters) -> Text {
       "{booking.delay}",
       "{booking.job.start().minute + booking.delay}",
       "{booking.job.finish().minute + booking.delay}",
-      waits_for(booking, bookings[..index], gap).join(", "),
+      schedule.waits_for(bookings, index, gap).join(", "),
     ])
   }
 
   "Revised plan, in minutes:\n"
     + unicode.format_table(rows, [:left, :left, :right, :right, :right, :right])
-}
-
-// The names of the jobs that a delayed job would clash with if it started a minute sooner.
-fn waits_for(booking: Booking, above: [Booking], gap: Meters) -> List<Text> {
-  if booking.delay == 0 { return [] }
-  sooner = Booking { ..booking, delay: booking.delay - 1 }
-  above
-    .filter(other => not clashes.runs_between(other, sooner, gap).is_empty())
-    .map(other => other.job.name)
 }

@@ -1,6 +1,6 @@
 // Delays each job just enough to clear the jobs above it.
 
-import ./geometry { Leg, Meters, clashing_delays, legs_clash }
+import ./geometry { Leg, Meters, clashing_delays, is_clash, legs_clash }
 import ./plan { Job, Plan }
 import ./spans { Span, covers }
 
@@ -108,4 +108,32 @@ pub fn revise(plan: Plan) -> List<Booking> {
   }
 
   booked
+}
+
+fn Booking.blocks(self, job: Job, delay: Int, gap: Meters) -> Bool {
+  claim result == jobs_clash(@job, @delay, job, delay, gap)
+
+  @job.legs.any(own => job.legs.any(leg => is_clash(own, @delay, leg, delay, gap)))
+}
+
+// The names of the jobs above that a delayed job would clash with if it started a minute sooner.
+pub fn waits_for(bookings: [Booking], index: Size, gap: Meters) -> List<Text> {
+  require index < bookings.size
+
+  spec waiting = bookings[index]
+  claim if waiting.delay > 0 {
+    result
+      == bookings[..index]
+        .filter(other => jobs_clash(other.job, other.delay, waiting.job, waiting.delay - 1, gap))
+        .map(other => other.job.name)
+  }
+
+  // Every delay in a revised plan is explained, and no job is blamed where there's none.
+  claim if wastes_no_minute(bookings, gap) { (result.size > 0) == (waiting.delay > 0) }
+
+  booking = bookings[index]
+  if booking.delay <= 0 { return [] }
+  bookings[..index]
+    .filter(other => other.blocks(booking.job, booking.delay - 1, gap))
+    .map(other => other.job.name)
 }

@@ -38,6 +38,19 @@ test "delays may add up to more than any number in the plan" {
   expect delays(0, [longest, longest, longest]) == [0, 1_000_000_000, 2_000_000_000]
 }
 
+test "a job waits for what's in its way a minute sooner, and not for what it passed before" {
+  fixed = [
+    model.job("early", 0, 10, [(0, 0), (9, 0)]),
+    model.job("late", 0, 10, [(5, 0), (10, 0)]),
+    model.job("elsewhere", 0, 10, [(0, 10), (10, 10)]),
+    model.job("last", 0, 10, [(9, 0), (10, 0)]),
+  ]
+
+  bookings = revise(Plan.new(0, fixed + [standing(1, 0, 5)]))
+  expect bookings[4].delay == 10 and waits_for(bookings, 4, 0) == ["late", "last"]
+  expect waits_for(bookings, 1, 0).is_empty()
+}
+
 test "the revised plan is the model's" (small_jobs: SmallJobs, gap: Tiny) {
   jobs = model.jobs(small_jobs)
   expect revise(Plan.new(gap, jobs)) == model.revise(jobs, gap)
