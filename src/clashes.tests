@@ -35,25 +35,13 @@ test "the clashes are the model's" (small_jobs: SmallJobs, gap: Tiny, delay: Tin
   var bookings = List<Booking>()
   for index, job in model.jobs(small_jobs) { bookings.push(Booking { job, delay: index * delay }) }
 
-  var expected = List<Clash>(), meetings = Map<(Int, Int), List<Int>>()
-  for lower, b in bookings {
-    for upper, a in bookings[..lower] {
-      meetings[(upper, lower)] = model.clash_steps(a.job, a.delay, b.job, b.delay, 0)
-      steps = model.clash_steps(a.job, a.delay, b.job, b.delay, gap)
-      for at, step in steps {
-        if at > 0 and steps[at - 1] == step - 1 {
-          expected[expected.size - 1].steps.last = step
-        } else {
-          expected.push(Clash { upper, lower, steps: Span { first: step, last: step } })
-        }
-      }
-    }
-  }
-
   found = find(bookings, gap)
-  expect found == expected.sorted_by(clash => clash.steps.first)
+  expect found == model.all_clashes(bookings, gap)
   for clash in found {
-    overlaps = meetings.get((clash.upper, clash.lower)) else panic("every pair was tried")
-    expect clash.meeting(bookings) == overlaps.first_where(step => clash.steps.has(step))
+    expect clash.meeting(bookings) == model.meeting(clash, bookings)
+
+    place = clash.place(bookings, clash.steps)
+    expect model.place(clash, bookings, clash.steps.first, clash.steps.last)
+      == (place.first, place.last)
   }
 }

@@ -4,9 +4,11 @@
 // That's exact for the small plans here, since their crews are too slow to pass each other within
 // one step.
 
+import ./clashes { Clash }
 import ./geometry { Leg, Point }
 import ./plan { Job, Priority }
 import ./schedule { Booking }
+import ./spans { Span }
 
 pub type Small = Int where 0 <= it <= 12
 pub type Tiny = Int where 0 <= it <= 3
@@ -115,4 +117,58 @@ pub fn revise(given: [Job], gap: Int) -> List<Booking> {
   }
 
   booked
+}
+
+// Every unbroken run of steps in which two crews are too close, earliest first.
+pub fn all_clashes(bookings: [Booking], gap: Int) -> List<Clash> {
+  var found = List<Clash>()
+  for lower, b in bookings {
+    for upper, a in bookings[..lower] {
+      steps = clash_steps(a.job, a.delay, b.job, b.delay, gap)
+      for at, step in steps {
+        if at > 0 and steps[at - 1] == step - 1 {
+          found[found.size - 1].steps.last = step
+        } else {
+          found.push(Clash { upper, lower, steps: Span { first: step, last: step } })
+        }
+      }
+    }
+  }
+
+  found.sorted_by(clash => clash.steps.first)
+}
+
+// The first step of a clash in which its crews overlap.
+pub fn meeting(clash: Clash, bookings: [Booking]) -> Int? {
+  a = bookings[clash.upper]
+  b = bookings[clash.lower]
+  clash_steps(a.job, a.delay, b.job, b.delay, 0)
+    .first_where(step => clash.steps.first <= step <= clash.steps.last)
+}
+
+// The lowest and highest meter marks around a crew, from step `first` to step `last`.
+pub fn road_used(booking: Booking, first: Int, last: Int) -> (Int, Int)? {
+  var marks = List<Int>()
+  for crew in booking.job.legs {
+    for step in first..=last {
+      if not crew.start.minute <= step / 100 - booking.delay < crew.end.minute { continue }
+      for edge in [step, step + 1] {
+        (top, bottom) = position(crew, booking.delay, edge)
+        marks.extend([top.floor_div(bottom), top.ceil_div(bottom) + crew.length])
+      }
+    }
+  }
+
+  (try marks.min(), try marks.max())
+}
+
+// Where a clash is, from step `first` to step `last`. Whether or not the two crews' stretches
+// overlap, it lies between the middle two of their four ends.
+pub fn place(clash: Clash, bookings: [Booking], first: Int, last: Int) -> (Int, Int)? {
+  from = max(first, clash.steps.first)
+  to = min(last, clash.steps.last)
+  a = try road_used(bookings[clash.upper], from, to)
+  b = try road_used(bookings[clash.lower], from, to)
+  ends = [a.0, a.1, b.0, b.1].sorted()
+  (ends[1], ends[2])
 }
