@@ -1,4 +1,5 @@
-import ./model { SmallJobs, Tiny }
+import ./model { Small, SmallJobs, Tiny }
+import ./plan { Job }
 
 fn booking(delay: Int, length: Int, route: [(Int, Int)]) -> Booking {
   Booking { job: model.job("crew", 1, length, route), delay }
@@ -78,5 +79,127 @@ test "a chart fits its size, and a row has a # just if it has a clash" (
   for index, row in rows {
     expect row.size <= "min ||".size + most
     expect row.contains("#") == clashing_rows.has(index)
+  }
+}
+
+test "a clash that travels is marked in each row only where it is then" {
+  bookings = [booking(0, 2, [(0, 0), (3, 6)]), booking(0, 2, [(0, 1), (3, 7)])]
+  expect drawing(bookings, 0, 10, 10).contains("""
+      0 |A###B    |
+      1 |  A###B  |
+      2 |    A###B|
+    """)
+}
+
+test "each of 52 jobs has its own letter, and then the letters start again" {
+  alphabet = "ABCDEFGHIJKLMNOPQRSTUVWXYZ"
+  letters = alphabet + alphabet.lower_ascii()
+  bookings = List.filled_by(107, meter => booking(0, 1, [(0, meter), (1, meter)]))
+  expect drawing(bookings, 0, 107, 10).contains("0 |{letters}{letters}ABC|")
+}
+
+// A chart as its reader sees it, from the printed text alone.
+type Printed { time: Axis, road: Axis, rows: List<Text> }
+
+fn number(word: Str) -> Int { word.trim().to_int() else panic("{word} isn't a number") }
+
+// Also checks that every label on both axes is true.
+fn read_chart(text: Str) -> Printed {
+  [labels, rule, .., bottom, scales, _legend] = text.lines() else panic("the chart has a frame")
+  ["A", "column", "is", meters, "m", "and", "a", "row", "is", minutes, "min."] =
+    scales.words().list() else panic("the chart gives its scales")
+
+  margin = rule.find('.') else panic("the frame has a corner")
+  ticks = rule[margin + 1..rule.size - 1]
+  marks_given = labels.trim_suffix(" m").words().map(word => number(word))
+  road = Axis { origin: marks_given[0], scale: number(meters), size: ticks.size }
+  expect marks_given.size == ticks.count("|")
+  for meter in marks_given {
+    column = (meter - road.origin) / road.scale
+    expect road.origin + column * road.scale == meter and ticks[column] == '|'
+    expect labels[margin + column..].starts_with(" {meter} ")
+  }
+
+  lines = text.lines().filter(line => line.ends_with("|"))
+  time = Axis { origin: number(lines[0][..margin]), scale: number(minutes), size: lines.size }
+  for row, line in lines + [bottom] {
+    expect number(line[..margin]) == time.origin + row * time.scale and line.size == rule.size
+  }
+
+  Printed { time, road, rows: lines.map(line => "{line[margin + 1..line.size - 1]}") }
+}
+
+// Whether a stretch of road is partly in the cell that starts at `from`. A mere point is in the
+// cell that starts at it or before it.
+fn touches(stretch: (Int, Int)?, from: Int, meters: Int) -> Bool {
+  stretch is some((low, high)) and low < from + meters and (from < high or from == low)
+}
+
+// The row for the steps from `first` to `last`, with each cell worked out by itself.
+fn model_row(bookings: [Booking], found: [Clash], road: Axis, first: Int, last: Int) -> Text {
+  crews = bookings.map(crew => model.road_used(crew, first, last))
+  places = found.map(clash => model.place(clash, bookings, first, last))
+  var row = ""
+  for column in 0..road.size {
+    from = road.origin + column * road.scale
+    here = List.filled_by(crews.size, i => i).filter(i => touches(crews[i], from, road.scale))
+    row += match here {
+      _ if places.any(place => touches(place, from, road.scale)) => "#"
+      [] => " "
+      [only] => "ABCDEF"[only..only + 1]
+      else => "+"
+    }
+  }
+
+  row
+}
+
+// The job on a longer road, further along it, so that the axis needs larger cells.
+fn stretched(job: Job, factor: Int, offset: Int) -> Job {
+  var moved = copy job
+  moved.legs = job.legs.map(
+    leg => model.leg(
+      (leg.start.minute, leg.start.meter * factor + offset),
+      (leg.end.minute, leg.end.meter * factor + offset),
+      leg.length,
+    )
+  )
+  moved
+}
+
+test "every cell of a chart is the model's, and no work is off its edges" (
+  small_jobs: SmallJobs,
+  gap: Small,
+  delay: Tiny,
+  stretch: Tiny,
+  offset: u16,
+  more_columns: Small,
+  more_rows: Small,
+) {
+  // At seven times their speed, the crews still can't pass each other within one step.
+  var bookings = List<Booking>()
+  for index, job in model.jobs(small_jobs) {
+    bookings.push(Booking { job: stretched(job, 1 + 2 * stretch, offset), delay: index * delay })
+  }
+
+  text = drawing(bookings, gap, 10 + more_columns, 10 + more_rows)
+  expect text.is_empty() == bookings.is_empty()
+  if bookings.is_empty() { return }
+
+  Printed { time, road, rows } = read_chart(text)
+  expect road.size <= 10 + more_columns and time.size <= 10 + more_rows
+  for crew in bookings {
+    for leg in crew.job.legs {
+      for point in [leg.start, leg.end] {
+        expect 0 <= point.minute + crew.delay - time.origin <= time.size * time.scale
+        expect 0 <= point.meter - road.origin <= road.size * road.scale - leg.length
+      }
+    }
+  }
+
+  found = model.all_clashes(bookings, gap)
+  for index, row in rows {
+    minute = time.origin + index * time.scale
+    expect row == model_row(bookings, found, road, minute * 100, (minute + time.scale) * 100 - 1)
   }
 }
