@@ -1,5 +1,9 @@
 // These tests run the real main on a simulated machine.
+import unicode
 import server/scenarios { CommandResult, run_command, start_command }
+import ./clashes { Clash }
+import ./model { SmallJobs, Tiny }
+import ./schedule { Booking }
 
 const mill_road: Str = embed "../examples/mill-road.plan"
 const mill_road_report: Str = embed "../examples/mill-road.out"
@@ -62,6 +66,28 @@ test "a clash between fixed jobs is reported, and the other jobs are still plann
   })
 }
 
+test "a clash that remains is drawn in the revised chart, and one that's cleared isn't"
+    with scenarios {
+  with_tool(() => {
+    revised = run_command("--width 12", input: fixed_clash).stdout
+    expect revised.contains("  0 |++++##+++++|\n  1 |  C        |")
+    as_planned = run_command("--width 12 --as-planned", input: fixed_clash).stdout
+    expect as_planned.contains("  0 |++#+##+++++|\n  1 |  C        |")
+  })
+}
+
+test "the table gives each job the letter that it has in the chart" with scenarios {
+  with_tool(() => {
+    jobs = List.filled_by(55, n => model.job("J{n}", 1, 1, [(0, n), (1, n)]))
+    lines = run_command("", input: model.plan_text(jobs, 0)).stdout.lines()
+    marks = lines
+      .filter(line => line.contains("  J") and not line.starts_with("Mark"))
+      .map(line => line[..1])
+      .join("")
+    expect marks.size == 55 and marks.ends_with("xyzABC") and lines.has("  0 |{marks}|")
+  })
+}
+
 test "the chart can show the plan as it was given, at any size" with scenarios {
   with_tool(() => {
     expect not run_command("mill-road.plan").stdout.contains("##")
@@ -116,5 +142,87 @@ test "a reader that goes away ends the tool with 141" with scenarios {
     process = start_command("mill-road.plan")
     process.close_output()
     expect process.wait_for_exit(1m) == 141
+  })
+}
+
+fn minutes_text(step: Int) -> Text { (F64(step) / 100.0).to_fixed(2) }
+
+fn expected_clashes(title: Str, found: [Clash], bookings: [Booking]) -> Text {
+  if found.is_empty() { return "{title}: none\n" }
+
+  var rows: List<List<Text>> = [["Job", "With", "From min", "To min", "Where", "What happens"]]
+  for clash in found {
+    (low, high) = model.place(clash, bookings, clash.steps.first, clash.steps.last)
+      else panic("a clash has a place")
+    rows.push([
+      bookings[clash.upper].job.name,
+      bookings[clash.lower].job.name,
+      minutes_text(clash.steps.first),
+      minutes_text(clash.steps.last + 1),
+      "{low} to {high} m",
+      model.meeting(clash, bookings).map(step => "meet at {minutes_text(step)}") else "too close",
+    ])
+  }
+
+  "{title}: {found.size}\n" + unicode.format_table(rows, [:left, :left, :right, :right])
+}
+
+fn expected_bookings(bookings: [Booking], gap: Int) -> Text {
+  if bookings.is_empty() { return "Revised plan: no jobs\n" }
+
+  var rows: List<List<Text>> = [
+    ["Mark", "Job", "Priority", "Delay", "Start", "Finish", "Waits for"],
+  ]
+  for index, booking in bookings {
+    Booking { job, delay } = booking
+    minutes = job.legs.flat_map(leg => [leg.start.minute + delay, leg.end.minute + delay])
+    in_the_way = bookings[..index].filter(other => {
+      delay > 0 and model.clash_steps(other.job, other.delay, job, delay - 1, gap).size > 0
+    })
+
+    rows.push([
+      "ABCDEF"[index..index + 1],
+      job.name,
+      if job.priority is :ranked(rank) { "{rank}" } else { "fixed" },
+      "{delay}",
+      "{minutes[0]}",
+      "{minutes[minutes.size - 1]}",
+      in_the_way.map(other => other.job.name).join(", "),
+    ])
+  }
+
+  "Revised plan, in minutes:\n"
+    + unicode.format_table(rows, [:left, :left, :right, :right, :right, :right])
+}
+
+// chart.tests checks how a chart is drawn, so this only checks what it's drawn from.
+test "the whole report and the exit code are the model's" (
+  small_jobs: SmallJobs,
+  gap: Tiny,
+  as_planned: Bool,
+) with scenarios {
+  jobs = model.jobs(small_jobs)
+  revised = model.revise(jobs, gap)
+  planned = revised.map(booking => Booking { job: booking.job, delay: 0 })
+  planned_clashes = model.all_clashes(planned, gap)
+  remaining = model.all_clashes(revised, gap)
+
+  var expected = [
+    expected_clashes("Clashes as planned", planned_clashes, planned),
+    expected_bookings(revised, gap),
+    expected_clashes("Clashes that remain, between fixed jobs", remaining, revised),
+  ].join("\n")
+  if as_planned {
+    if chart.draw(planned, planned_clashes, 20, 12) is some(text) {
+      expected += "\nChart as planned:\n{text}"
+    }
+  } else if chart.draw(revised, remaining, 20, 12) is some(text) {
+    expected += "\nRevised chart:\n{text}"
+  }
+
+  with_tool(() => {
+    options = "--width 20 --height 12" + if as_planned { " --as-planned" } else { "" }
+    expect run_command(options, input: model.plan_text(jobs, gap))
+      == CommandResult { exit_code: if remaining.is_empty() { 0 } else { 1 }, stdout: expected }
   })
 }

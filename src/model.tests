@@ -89,6 +89,29 @@ pub fn jobs(small_jobs: [SmallJob]) -> List<Job> {
   all
 }
 
+// The jobs as a user would write them. A change of speed is a pause that takes no time.
+pub fn plan_text(given: [Job], gap: Int) -> Text {
+  var text = "gap {gap} m\n"
+  for each_job in given {
+    first = each_job.legs[0]
+    last = each_job.legs[each_job.legs.size - 1]
+    text += "job {each_job.name}\n"
+    text += if each_job.priority is :ranked(rank) { "priority {rank}\n" } else { "fixed\n" }
+    text += "length {first.length} m\nstart {first.start.minute} min at {first.start.meter} m\n"
+    for crew in each_job.legs {
+      if crew.start.meter == crew.end.meter {
+        text += "pause {crew.start.minute} to {crew.end.minute} min at {crew.end.meter} m\n"
+      } else if crew != last {
+        text += "pause {crew.end.minute} to {crew.end.minute} min at {crew.end.meter} m\n"
+      }
+    }
+
+    text += "finish {last.end.minute} min at {last.end.meter} m\n"
+  }
+
+  text
+}
+
 // The hundredths of a minute in which two jobs are too close, in order.
 pub fn clash_steps(a: Job, a_delay: Int, b: Job, b_delay: Int, gap: Int) -> List<Int> {
   var steps = List<Int>()
