@@ -36,6 +36,22 @@ fn complain(exit_code: u8, message: Str) -> u8 {
 }
 
 fn main() -> u8 {
+  // What's scheduled is the plan that was read, and a mistake in it ends the run.
+  claim before Outcome.of(scheduled) {
+    any plan_file.read(_) returned given { given == scheduled }
+  }
+
+  claim if plan_file.read failed _ { result == 2 and Outcome.of never called }
+
+  // A script can trust the exit code to say whether a clash remains.
+  claim every Outcome.of(_) returned outcome {
+    if io.with_stdout failed _ {
+      result == 3
+    } else {
+      result == if outcome.remaining_clashes.size == 0 { 0 } else { 1 }
+    }
+  }
+
   options = cli.read<Options>("roadworks") catch e { return cli.report(e) }
   given = read_plan(options.plan) catch e {
     return complain(exit_bad_input, match e {

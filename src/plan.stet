@@ -35,9 +35,15 @@ pub type Plan { pub readonly gap: Meters, pub readonly jobs: List<Job> }
     }
   }
 
-// Jobs of equal priority stay in the order that they're given in.
 pub fn Plan.new(gap: Meters, jobs: [Job]) -> Plan {
   claim result.gap == gap and is_permutation(result.jobs, jobs)
+
+  // Jobs of equal priority stay in the order that they're given in.
+  claim every later, b in result.jobs {
+    every a in result.jobs[..later] {
+      if a.priority == b.priority { appears_before(jobs, a, b) }
+    }
+  }
 
   Plan { gap, jobs: jobs.sorted_by(job => job.precedence()) }
 }
