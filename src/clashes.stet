@@ -4,7 +4,7 @@ part proofs/clashes
 
 import ./geometry { Meters, clashing_steps, legs_clash_in }
 import ./schedule { Booking }
-import ./spans { Span, covers }
+import ./spans { Span, are_apart, covers }
 
 // An unbroken run of steps in which two crews are too close. `upper` and `lower` are their places
 // in the list of bookings.
@@ -26,9 +26,20 @@ pub fn runs_between(a: Booking, b: Booking, gap: Meters) -> List<Span> {
   claim every step: Int { covers(result, step) == clash_in(step, a, b, gap) }
   claim every run in result { not run.is_empty() }
 
+  // One clash is never listed as two.
+  claim are_apart(result)
+
   var runs = List<Span>()
-  for a_leg in a.job.legs {
-    for b_leg in b.job.legs {
+  for i, a_leg in a.job.legs {
+    invariant are_apart(runs)
+    invariant every run in runs { run.last < first_step(a, i) }
+
+    for j, b_leg in b.job.legs {
+      invariant are_apart(runs)
+      invariant every run in runs {
+        run.last < first_step(a, i + 1) and run.last < max(first_step(a, i), first_step(b, j))
+      }
+
       spans.add(edit runs, clashing_steps(a_leg, a.delay, b_leg, b.delay, gap))
     }
   }
@@ -80,6 +91,12 @@ fn add_pair(edit clashes: List<Clash>, upper: Size, lower: Size, runs: [Span]) {
     }
   }
 
+  claim if lists_once(old clashes)
+      and are_apart(runs)
+      and not lists_pair(old clashes, upper, lower) {
+    lists_once(clashes)
+  }
+
   for steps in runs { clashes.push(Clash { upper, lower, steps }) }
 }
 
@@ -96,6 +113,17 @@ pub spec fn lists_exactly(clashes: [Clash], bookings: [Booking], gap: Int) -> Bo
     }
 }
 
+// Two entries for the same crews have a clear step between them, so no clash is counted twice.
+pub spec fn lists_once(clashes: [Clash]) -> Bool {
+  every j, b in clashes {
+    every a in clashes[..j] {
+      if a.upper == b.upper and a.lower == b.lower {
+        a.steps.last + 1 < b.steps.first or b.steps.last + 1 < a.steps.first
+      }
+    }
+  }
+}
+
 pub spec fn lists_pair(clashes: [Clash], upper: Int, lower: Int) -> Bool {
   any clash in clashes { clash.upper == upper and clash.lower == lower }
 }
@@ -103,13 +131,20 @@ pub spec fn lists_pair(clashes: [Clash], upper: Int, lower: Int) -> Bool {
 // Returns every clash, earliest first.
 pub fn find(bookings: [Booking], gap: Meters) -> List<Clash> {
   claim lists_exactly(result, bookings, gap)
+  claim lists_once(result)
+  claim every i in 1..result.size { result[i - 1].steps.first <= result[i].steps.first }
 
   var found = List<Clash>()
   for lower in 0..bookings.size {
     invariant lists_pairs_before(found, bookings, gap, lower, 0)
+    invariant lists_once(found) and every clash in found { clash.lower < lower }
 
     for upper in 0..lower {
       invariant lists_pairs_before(found, bookings, gap, lower, upper)
+      invariant lists_once(found)
+      invariant every clash in found {
+        clash.lower < lower or (clash.lower == lower and clash.upper < upper)
+      }
 
       add_pair(edit found, upper, lower, runs_between(bookings[upper], bookings[lower], gap))
     }
@@ -122,11 +157,33 @@ pub fn find(bookings: [Booking], gap: Meters) -> List<Clash> {
 // The first step in which the two crews would be on the same piece of road, or none if they only
 // come too close.
 pub fn Clash.meeting(self, bookings: [Booking]) -> Int? {
+  claim every step in @steps.first..=@steps.last {
+    if clash_in(step, bookings[@upper], bookings[@lower], 0) {
+      result is some(first) and first <= step
+    }
+  }
+
+  claim if result is some(first) {
+    @steps.has(first) and clash_in(first, bookings[@upper], bookings[@lower], 0)
+  }
+
   a = bookings[@upper]
   b = bookings[@lower]
-  for a_leg in a.job.legs {
+  proof legs_are_in_order(a.job.legs)
+  proof legs_are_in_order(b.job.legs)
+  for i, a_leg in a.job.legs {
+    invariant every step in @steps.first..=@steps.last {
+      every done in a.job.legs[..i] {
+        every b_leg in b.job.legs { not legs_clash_in(step, done, a.delay, b_leg, b.delay, 0) }
+      }
+    }
+
     if a_leg.steps(a.delay).intersection(@steps).is_empty() { continue }
-    for b_leg in b.job.legs {
+    for j, b_leg in b.job.legs {
+      invariant every step in @steps.first..=@steps.last {
+        every done in b.job.legs[..j] { not legs_clash_in(step, a_leg, a.delay, done, b.delay, 0) }
+      }
+
       overlap = clashing_steps(a_leg, a.delay, b_leg, b.delay, 0).intersection(@steps)
       if not overlap.is_empty() { return overlap.first }
     }

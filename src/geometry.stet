@@ -128,10 +128,18 @@ pub spec fn is_in_step(now: Instant, step: Int) -> Bool {
   step * now.per_minute <= 100 * now.ticks < (step + 1) * now.per_minute
 }
 
+pub spec fn both_work_in(step: Int, a: Leg, a_delay: Int, b: Leg, b_delay: Int) -> Bool {
+  100 * max(a.start.minute + a_delay, b.start.minute + b_delay) <= step
+    and step < 100 * min(a.end.minute + a_delay, b.end.minute + b_delay)
+}
+
 pub spec fn legs_clash_in(step: Int, a: Leg, a_delay: Int, b: Leg, b_delay: Int, gap: Int) -> Bool {
   opaque
 
   claim if result { legs_clash(a, a_delay, b, b_delay, gap) }
+  claim if result { both_work_in(step, a, a_delay, b, b_delay) } by {
+    clash_needs_both(step, a, a_delay, b, b_delay, gap)
+  }
 
   any now: Instant {
     is_in_step(now, step) and too_close(a, a_delay, b, b_delay, gap, now)
@@ -168,6 +176,11 @@ pub fn clashing_steps(a: Leg, a_delay: Int, b: Leg, b_delay: Int, gap: Meters) -
     result.has(step) == legs_clash_in(step, a, a_delay, b, b_delay, gap)
   } by {
     edges_decide(step, a, a_delay, b, b_delay, gap)
+  }
+
+  claim if result.first <= result.last {
+    both_work_in(result.first, a, a_delay, b, b_delay)
+      and both_work_in(result.last, a, a_delay, b, b_delay)
   }
 
   together = a.steps(a_delay).intersection(b.steps(b_delay))

@@ -23,12 +23,14 @@ pub fn Outcome.of(plan: Plan) -> Outcome {
   claim schedule.keeps_jobs(result.planned, plan)
   claim every booking in result.planned { booking.delay == 0 }
   claim clashes.lists_exactly(result.planned_clashes, result.planned, plan.gap)
+  claim clashes.lists_once(result.planned_clashes)
 
   // The revised plan, and all of its clashes.
   claim schedule.keeps_jobs(result.revised, plan)
   claim schedule.wastes_no_minute(result.revised, plan.gap)
   claim schedule.only_fixed_jobs_clash(result.revised, plan.gap)
   claim clashes.lists_exactly(result.remaining_clashes, result.revised, plan.gap)
+  claim clashes.lists_once(result.remaining_clashes)
 
   // The scheduler and the search for clashes agree: all that's left is between fixed jobs.
   claim every clash in result.remaining_clashes {

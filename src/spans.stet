@@ -53,10 +53,21 @@ pub fn first_uncovered(spans: [Span]) -> Int {
   candidate
 }
 
+// The spans are in order, with at least one number between each and the next.
+pub spec fn are_apart(spans: [Span]) -> Bool {
+  (every span in spans { span.first <= span.last }) and every j in 0..spans.size {
+    every i in 0..j { spans[i].last + 1 < spans[j].first }
+  }
+}
+
 // Adds a span to a list, joining it to the last one if no number lies between them.
 pub fn add(edit spans: List<Span>, span: Span) {
   claim every n: Int { covers(spans, n) == (covers(old spans, n) or span.has(n)) }
   claim if (old spans).all(each => not each.is_empty()) { spans.all(each => not each.is_empty()) }
+  claim if are_apart(old spans)
+      and (span.is_empty() or every had in old spans { had.last < span.first }) {
+    are_apart(spans)
+  }
 
   if span.is_empty() { return }
   if spans.last() is some(last) and not last.is_empty() and last.touches(span) {

@@ -39,3 +39,24 @@ pub proof fn pair_is_listed(
 
   if schedule.jobs_clash(a.job, 0, b.job, b.delay, gap) { some_step_clashes(a, b, gap) }
 }
+
+// The step in which a leg starts. One past the last leg, it's the step after the job.
+spec fn first_step(booking: Booking, leg: Int) -> Int {
+  legs = booking.job.legs
+  minute = if 0 <= leg < legs.size {
+    legs[leg].start.minute
+  } else {
+    legs[legs.size - 1].end.minute
+  }
+
+  100 * (minute + booking.delay)
+}
+
+proof fn legs_are_in_order(legs: [geometry.Leg]) {
+  require every i in 1..legs.size { legs[i - 1].end == legs[i].start }
+  claim every later in 0..legs.size {
+    every earlier in 0..later { legs[earlier].end.minute <= legs[later].start.minute }
+  }
+
+  if legs.size > 1 { legs_are_in_order(legs[..legs.size - 1]) }
+}

@@ -188,6 +188,17 @@ proof fn under_way_all_step(step: Int, leg: Leg, delay: Int, now: Instant) {
     == (100 * (leg.start.minute + delay) <= step < 100 * (leg.end.minute + delay))
 }
 
+proof fn clash_needs_both(step: Int, a: Leg, a_delay: Int, b: Leg, b_delay: Int, gap: Int) {
+  claim every now: Instant {
+    if is_in_step(now, step) and too_close(a, a_delay, b, b_delay, gap, now) {
+      both_work_in(step, a, a_delay, b, b_delay)
+    }
+  } by {
+    under_way_all_step(step, a, a_delay, now)
+    under_way_all_step(step, b, b_delay, now)
+  }
+}
+
 proof fn no_step_is_missed(
   step: Int,
   a: Leg,
