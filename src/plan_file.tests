@@ -1,4 +1,4 @@
-import ./model { leg }
+import ./model { SmallJobs, leg }
 
 const paving = """
   # A comment, and a blank line.
@@ -93,6 +93,67 @@ test "a route that no crew could follow is refused" {
   expect complaint("100 min", "55 min") == "9: the crew can't get from 600 m to 0 m in no time"
   expect complaint("pause 40 to 55 min at 600", "finish 10 min at 900")
     == "8: the job has to last at least a minute"
+}
+
+test "a plan that's written out reads back the same" (small_jobs: SmallJobs, gap: Meters) {
+  jobs = model.jobs(small_jobs)
+  found = read(model.plan_text(jobs, gap))
+  expect found.gap == gap and found.jobs == Plan.new(gap, jobs).jobs
+}
+
+// Every kind of line. The second job has to be checked as closely as the first.
+const two_jobs: List<Text> = [
+  "gap 50 m",
+  "job Gas",
+  "fixed",
+  "length 80 m",
+  "start 60 min at 1500 m",
+  "finish 200 min at 1500 m",
+  "job Drainage",
+  "priority 1",
+  "length 60 m",
+  "start 0 min at 0 m",
+  "pause 120 to 150 min at 1000 m",
+  "finish 270 min at 2000 m",
+]
+
+// The mistake in `two_jobs` once the line at `index` is replaced by `lines`.
+fn mistake_with(index: Int, lines: Str) -> Mistake? {
+  var changed = copy two_jobs
+  changed[index] = lines
+  _ = read(changed.join("\n")) catch e { return e }
+  none
+}
+
+test "a line with a word that's wrong, missing or extra is refused, at that line" {
+  for index, line in two_jobs {
+    expect mistake_with(index, line) is none
+    if line.starts_with("job") { continue }  // Any words can be a name.
+
+    expect mistake_with(index, "{line} 5")?.line == index + 1
+    words = line.words().list()
+    for at in 0..words.size {
+      for wrong in ["km", "h", "+5", "5.0", "1000000001", "", "{words[at]} {words[at]}"] {
+        changed = words[..at].join(" ") + " {wrong} " + words[at + 1..].join(" ")
+        if not changed.is_blank() { expect mistake_with(index, changed)?.line == index + 1 }
+      }
+    }
+  }
+}
+
+test "no line can be repeated, and only a pause can be left out" {
+  for index, line in two_jobs {
+    expect mistake_with(index, "{line}\n{line}")?.line == index + 2
+    expect (mistake_with(index, "") is none) == line.starts_with("pause")
+  }
+}
+
+test "each number may be as large as the limit, and as small as it can be" {
+  most = 1_000_000_000
+  largest = model.job("A", most, most, [(most - 1, most), (most, most)])
+  smallest = model.job("B", 1, 1, [(0, 0), (1, 0)])
+  found = read(model.plan_text([largest, smallest], most))
+  expect found.gap == most and found.jobs == [smallest, largest]
 }
 
 test "a damaged plan is read or refused, and never crashes" (position: u16, new_byte: u8?) {
