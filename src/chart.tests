@@ -54,6 +54,17 @@ test "an axis takes the finest round scale that fits" {
   expect Axis.fitting(Span { first: 30, last: 230 }, 10) == Axis { origin: 25, scale: 25, size: 9 }
 }
 
+test "an axis has every round scale" {
+  for scale in [1, 2, 3, 4, 5, 6, 8, 10, 15, 20, 25, 30, 40, 50, 60, 80, 100, 150] {
+    expect Axis.fitting(Span { first: 0, last: 10 * scale }, 10).scale == scale
+  }
+}
+
+test "a chart begins when the first crew does, after its delay" {
+  expect read_chart(drawing([booking(7, 1, [(0, 0), (2, 0)])], 0, 10, 10)).time
+    == Axis { origin: 7, scale: 1, size: 2 }
+}
+
 test "a chart fits its size, and a row has a # just if it has a clash" (
   small_jobs: SmallJobs,
   gap: Tiny,

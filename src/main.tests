@@ -98,6 +98,15 @@ test "the chart can show the plan as it was given, at any size" with scenarios {
   })
 }
 
+test "a chart has up to 72 columns and 40 rows, unless it's told otherwise" with scenarios {
+  with_tool(() => {
+    more = each(0, 1)
+    job = model.job("A", 1, 72 + more, [(0, 0), (40 + more, 0)])
+    expect run_command("", input: model.plan_text([job], 0)).stdout
+      .contains("A column is {1 + more} m and a row is {1 + more} min.")
+  })
+}
+
 test "a plan may have no jobs" with scenarios {
   with_tool(() => {
     expect run_command("", input: "gap 5 m") == CommandResult {

@@ -95,6 +95,18 @@ test "a route that no crew could follow is refused" {
     == "8: the job has to last at least a minute"
 }
 
+test "a route that's out by one minute or one meter is refused" {
+  expect complaint("40 to 55", "40 to 39") == "8: time runs backward, from minute 40 to minute 39"
+  expect complaint("100 min at 0", "55 min at 601")
+    == "9: the crew can't get from 600 m to 601 m in no time"
+}
+
+test "a comment is a line that starts with #, and nothing else is" {
+  expect read(paving.replace("# A", "#A")).jobs == read(paving).jobs
+  expect complaint("at 600 m", "at 600 m # lunch")
+    == `8: expected "pause MINUTE to MINUTE min at METERS m"`
+}
+
 test "a plan that's written out reads back the same" (small_jobs: SmallJobs, gap: Meters) {
   jobs = model.jobs(small_jobs)
   found = read(model.plan_text(jobs, gap))
@@ -146,6 +158,11 @@ test "no line can be repeated, and only a pause can be left out" {
     expect mistake_with(index, "{line}\n{line}")?.line == index + 2
     expect (mistake_with(index, "") is none) == line.starts_with("pause")
   }
+}
+
+test "a name can't be used again, however far back it was" {
+  expect mistake_with(11, "{two_jobs[11]}\njob Gas")
+    == mistake(13, `there's already a job called "Gas"`)
 }
 
 test "each number may be as large as the limit, and as small as it can be" {

@@ -6,6 +6,11 @@ expect_line() {
   grep -qE -- "$1" out || { echo "expected a line that matches '$1'"; exit 1; }
 }
 
+expect_count() {
+  count=$(grep -cE -- "$2" out || true)
+  [ "$count" = "$1" ] || { echo "expected $1 lines that match '$2', but got $count"; exit 1; }
+}
+
 # A thousand jobs all want the same spot for the longest time allowed, so every pair clashes.
 awk 'BEGIN {
   print "gap 1000000000 m"
@@ -17,6 +22,8 @@ awk 'BEGIN {
 expect_line '^Clashes as planned: 499500$'
 expect_line ' J1000 +1000 +999000000000 +999000000000 +1000000000000 +J999$'
 expect_line '^Clashes that remain, between fixed jobs: none$'
+expect_count 499500 '^J[0-9]+ +J[0-9]+ .* meet at 0\.00$'
+expect_count 1000 '^[A-Za-z] +J[0-9]+ '
 
 # Five crews do 100 m a day for a year, and stand still for the 1,000 minutes of each night. To stay
 # 100 m behind another, a crew has to start a whole day after it.
