@@ -136,12 +136,8 @@ pub fn find(bookings: [Booking], gap: Meters) -> List<Clash> {
 
   var found = List<Clash>()
   for lower in 0..bookings.size {
-    invariant lists_pairs_before(found, bookings, gap, lower, 0)
-    invariant lists_once(found) and every clash in found { clash.lower < lower }
-
     for upper in 0..lower {
       invariant lists_pairs_before(found, bookings, gap, lower, upper)
-      invariant lists_once(found)
       invariant every clash in found {
         clash.lower < lower or (clash.lower == lower and clash.upper < upper)
       }

@@ -56,6 +56,7 @@ pub fn Outcome.of(plan: Plan) -> Outcome {
       }
     }
   } by {
+    // Crews that still clash are fixed, so they have no delay.
     clashes.pair_is_listed(result.remaining_clashes, result.revised, plan.gap, upper, lower)
   }
 

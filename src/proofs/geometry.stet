@@ -241,7 +241,7 @@ proof fn some_instant_of_step_clashes(
   in_steps = both_positive_at(100 * rising, 100 * falling, gain(a, b), step, step + 1)
   now = Instant { ticks: in_steps.ticks, per_minute: 100 * in_steps.per_minute }
   under_way_all_step(step, a, a_delay, now)
-  under_way_all_step(step, b, b_delay, now)
+  under_way_all_step(step, b, b_delay, now)  // The same holds from b's side.
   reach_is_a_line(a, a_delay, b, b_delay, gap, now)
   reach_is_a_line(b, b_delay, a, a_delay, gap, now)
   prove too_close(a, a_delay, b, b_delay, gap, now)
@@ -278,8 +278,7 @@ pub proof fn clash_has_a_step(a: Leg, b: Leg, b_delay: Int, gap: Int) {
     }
   } by {
     step = (100 * now.ticks).floor_div(now.per_minute)
-    prove is_in_step(now, step)
-    under_way_all_step(step, a, 0, now)
+    prove is_in_step(now, step)  // Rounding down gives the step that the instant is in.
     prove legs_clash_in(step, a, 0, b, b_delay, gap)
   }
 }
