@@ -8,9 +8,9 @@ jobs above it, and prints a revised chart.
     out/roadworks examples/mill-road.plan
     out/roadworks --as-planned --width 40 --height 12 < examples/mill-road.plan
 
-`--as-planned` draws the chart without the delays, and `--width` and `--height` limit its cells. It
-exits with 0 if the revised plan is clear, 1 if fixed jobs clash, 2 for a bad plan or option, and 3
-if the output couldn't be written.
+`--as-planned` draws the chart without the delays, and `--width` and `--height` limit its cells, to
+72 and 40 by default. It exits with 0 if the revised plan is clear, 1 if fixed jobs clash, 2 for a
+bad plan or option, and 3 if the output couldn't be written.
 
 ## A plan
 
@@ -73,18 +73,32 @@ Two crews *clash* if at any instant both are on the road with less than the gap 
 the delay were a minute shorter. [A longer example](examples/mill-road.out) has four crews.
 
 ## What's proved, and what's tested
-Proved for every plan that has been read, and for every fraction of a minute:
-- The clashes found hold exactly those hundredths of a minute in which two crews are too close at
-  some instant, however brief. That includes every clash between fixed jobs.
-- In the revised plan, two crews clash only if both jobs are fixed.
-- Jobs are taken in priority order, and any shorter delay would clash with a job taken earlier.
+The proofs start at the jobs that the reader found, and stop at the lists that the tables and the
+chart are printed from. Between those, for every plan and every fraction of a minute:
+- Both lists of clashes, as planned and remaining, hold exactly those hundredths of a minute in
+  which two crews have less than the plan's gap at some instant, however brief. No clash is listed
+  twice or cut in two.
+- In the revised plan, two crews clash only if both jobs are fixed, and then they're listed.
+- Jobs are taken in priority order, with ties in the order given, and any shorter delay would clash
+  with a job taken earlier.
 - Fixed jobs get no delay, and no job is lost, altered or brought forward. Scheduling always ends.
+- The search for a meeting finds the first hundredth of a clash in which the crews overlap, if any.
+- The search for "Waits for" finds just the jobs above that are in the way a minute sooner, and
+  there's one for every delay.
+- Once the reader finds a mistake, nothing is scheduled and the exit code is 2. Once a report is
+  written, it's 0 if no clash remains, and otherwise 1. It's 3 if the writing fails.
 
-Only tested: reading a plan and refusing a bad one, the order of ties, where a clash is and when
-the crews meet, "Waits for", printing the tables and the chart, and the exit codes. The delays and
-clashes are also compared with a slow model, on generated plans.
+Only tested:
+- Reading a plan, and noticing its mistakes. Generated plans are written out and read back, and each
+  word of each kind of line is made wrong in turn.
+- Where a clash is, and printing the tables. The command's whole output is compared with a slow
+  model's, on generated plans of up to six small jobs.
+- The chart. Each cell and label is checked on such plans, and the letters on one of 107 jobs.
+- That the proofs' definition of a clash is the right one. The model has its own, and they agree.
 
-Checked at run time: that sums of delays, and the arithmetic for the report, don't overflow.
+Checked at run time: that sums of delays, and the arithmetic for the report, don't overflow, and
+that a crew is on the road where its clash is placed. The command would stop, and not print a wrong
+answer. Tests try that on plans with the largest numbers.
 
 The time taken grows with the square of the number of moves and pauses. A thousand jobs with three
 pauses each take about a second, and fifty with 365 pauses each take 10 to 20 seconds.
