@@ -179,3 +179,8 @@ test "a damaged plan is read or refused, and never crashes" (position: u16, new_
   if new_byte is some(byte) { input[index] = byte } else { input.truncate(index) }
   _ = read(input.utf8_lossy()) catch _ { return }
 }
+
+test "a comment can't swallow the lines after a bare CR" {
+  expect mistake_with(10, "# Lunch\r{two_jobs[10]}")
+    == mistake(11, "a line has to end with LF or CR LF")
+}
