@@ -1,4 +1,4 @@
-import ./model { SmallJobs, leg }
+import ./model { Small, SmallJobs, leg }
 
 const paving = """
   # A comment, and a blank line.
@@ -183,4 +183,40 @@ test "a damaged plan is read or refused, and never crashes" (position: u16, new_
 test "a comment can't swallow the lines after a bare CR" {
   expect mistake_with(10, "# Lunch\r{two_jobs[10]}")
     == mistake(11, "a line has to end with LF or CR LF")
+}
+
+// Unicode's line breaks. An editor may start a new line at any of them.
+table LineBreak       | characters: Str {
+  lf                  | "\n"
+  cr_lf               | "\r\n"
+  cr                  | "\r"
+  vertical_tab        | "\u{b}"
+  form_feed           | "\u{c}"
+  next_line           | "\u{85}"
+  line_separator      | "\u{2028}"
+  paragraph_separator | "\u{2029}"
+}
+
+test "whatever ends its lines, a plan is read as it looks or is refused" (
+  small_jobs: SmallJobs,
+  other: LineBreak,
+  from: u8,
+  count: Small,
+) {
+  jobs = model.jobs(small_jobs)
+  lines = model.plan_text(jobs, 5).lines().flat_map(line => ["# Note", "{line}"])
+
+  // Some of the lines were pasted in from elsewhere.
+  first = Int(from) % lines.size
+  var text = ""
+  for index, line in lines {
+    text += line + if first <= index <= first + count { other.characters } else { "\n" }
+  }
+
+  found = read(text) catch _ {
+    expect other is not :lf | :cr_lf
+    return
+  }
+
+  expect found.gap == 5 and found.jobs == Plan.new(5, jobs).jobs
 }
