@@ -24,6 +24,8 @@
 - A crew may turn back or change speed at a pause, and a pause may take no time.
 - The gap comes before the first job. Names are unique, a length is at least 1 m, and a job lasts at
   least a minute. The first mistake that's found ends the run.
+- Lines end with LF or CR LF. Any other line break in the middle of one is refused, even in a
+  comment, since it could hide a job or a pause.
 - The limit of 1,000,000,000 keeps the arithmetic exact. Delays may take a job beyond it.
 - A clash's times are rounded outward to a hundredth of a minute, and its place to a meter. Two
   clashes of the same crews with no clear hundredth between them are listed as one.

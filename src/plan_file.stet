@@ -1,5 +1,6 @@
 // Reads a plan from its text. README.md describes the format.
 
+import unicode
 import ./geometry { Leg, Length, Meters, Point, max_number }
 import ./plan { Job, Plan, Priority, Rank }
 
@@ -123,11 +124,21 @@ fn Draft.job(self) -> Job {
   Job { name: @name, priority, legs }
 }
 
+// An editor may start a new line at any of these, so what follows one in a comment or a name would
+// look like a statement, and never be read.
+fn is_line_break(c: Char) -> Bool {
+  c is '\r' | '\u{b}' | '\u{c}' | '\u{85}' | '\u{2028}' | '\u{2029}'
+}
+
 pub fn read(text: Str) -> Plan {
   var gap: Meters? = none
   var drafts = List<Draft>(), names = Set<Text>()
   for index, line_text in text.trim_prefix("\u{feff}").lines() {
     line = index + 1
+    if unicode.trim(line_text).chars.any(is_line_break) {
+      fail mistake(line, "a line has to end with LF or CR LF")
+    }
+
     words = line_text.words().list()
     if words.is_empty() or words[0].starts_with("#") { continue }
 

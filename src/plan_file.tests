@@ -180,6 +180,10 @@ test "a damaged plan is read or refused, and never crashes" (position: u16, new_
   _ = read(input.utf8_lossy()) catch _ { return }
 }
 
+test "a stray line break at either end of a line hides nothing, and is let through" {
+  expect read(paving.replace("\n", each("\r\r\n", "\n\r", "\n\u{c}\n"))).jobs == read(paving).jobs
+}
+
 test "a comment can't swallow the lines after a bare CR" {
   expect mistake_with(10, "# Lunch\r{two_jobs[10]}")
     == mistake(11, "a line has to end with LF or CR LF")
