@@ -224,3 +224,8 @@ test "whatever ends its lines, a plan is read as it looks or is refused" (
 
   expect found.gap == 5 and found.jobs == Plan.new(5, jobs).jobs
 }
+
+test "a name can't be used again with a no-break space after it" {
+  expect mistake_with(6, "job Gas\u{a0}")
+    == mistake(7, "there's already a job called \"Gas\u{a0}\"")
+}
