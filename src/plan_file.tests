@@ -229,3 +229,39 @@ test "a name can't be used again with a no-break space after it" {
   expect mistake_with(6, "job Gas\u{a0}")
     == mistake(7, "there's already a job called \"Gas\u{a0}\"")
 }
+
+// What a name may be made of, and what a reader of the report would see.
+table NamePiece    | typed: Str | seen: Str {
+  e                | "e"        | "e"
+  capital_e        | "E"        | "E"
+  accented         | "\u{e9}"   | "é"
+  accent_added     | "e\u{301}" | "é"
+  space            | " "        | " "
+  no_break_space   | "\u{a0}"   | " "
+  zero_width_space | "\u{200b}" | ""
+  direction_mark   | "\u{200e}" | ""
+  bell             | "\u{7}"    | "\u{fffd}"
+  escape           | "\u{1b}"   | "\u{fffd}"
+}
+
+test "two names are accepted just if both can be seen, and they look different" {
+  a = [each(NamePiece.all), each(NamePiece.all)]
+  for b_start in NamePiece.all {
+    for b_end in NamePiece.all {
+      var text = "gap 0 m\n", seen = List<Text>()
+      for [start, end] in [a, [b_start, b_end]] {
+        text += "job {start.typed}{end.typed}\n" + two_jobs[2..6].join("\n") + "\n"
+        seen.push("{start.seen}{end.seen}".trim())
+      }
+
+      is_accepted = {
+        _ = read(text)
+        true
+      } catch _ {
+        false
+      }
+
+      expect is_accepted == (seen[0] != seen[1] and not seen.has(""))
+    }
+  }
+}
