@@ -130,6 +130,16 @@ fn is_line_break(c: Char) -> Bool {
   c is '\r' | '\u{b}' | '\u{c}' | '\u{85}' | '\u{2028}' | '\u{2029}'
 }
 
+// What a reader of the report sees of a name, however it was typed.
+fn appearance(name: Str) -> Text {
+  var visible = ""
+  for c in unicode.format_table([[name]], []).chars {
+    if not unicode.is_default_ignorable(c) { visible.push_char(c) }
+  }
+
+  unicode.nfc(unicode.words(visible).join(" "))
+}
+
 pub fn read(text: Str) -> Plan {
   var gap: Meters? = none
   var drafts = List<Draft>(), names = Set<Text>()
@@ -154,11 +164,13 @@ pub fn read(text: Str) -> Plan {
         gap = meters
       }
       :job(name) => {
-        if names.has(name) {
+        seen = appearance(name)
+        if seen.is_empty() { fail mistake(line, what_was_expected("job")) }
+        if names.has(seen) {
           fail mistake(line, "there's already a job called \"{name}\"")
         }
 
-        names.add(name)
+        names.add(seen)
         drafts.push(Draft { line, name })
       }
       :detail(detail) => {
