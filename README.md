@@ -10,7 +10,8 @@ jobs above it, and prints a revised chart.
 
 `--as-planned` draws the chart without the delays, and `--width` and `--height` limit its cells, to
 72 and 40 by default. It exits with 0 if the revised plan is clear, 1 if fixed jobs clash, 2 for a
-bad plan or option, and 3 if the output couldn't be written.
+bad plan or option, and 3 if the report couldn't be written. A closed pipe, as with `| head`, ends it
+quietly with 141.
 
 ## A plan
 
@@ -85,8 +86,9 @@ chart are printed from. Between those, for every plan and every fraction of a mi
 - The search for a meeting finds the first hundredth of a clash in which the crews overlap, if any.
 - The search for "Waits for" finds just the jobs above that are in the way a minute sooner, and
   there's one for every delay.
-- Once the reader finds a mistake, nothing is scheduled and the exit code is 2. Once a report is
-  written, it's 0 if no clash remains, and otherwise 1. It's 3 if the writing fails.
+- If the plan can't be read, or the reader finds a mistake, nothing is scheduled and the exit code
+  is 2. Any other plan is scheduled. Once its report is written, the code is 0 if no clash remains,
+  and otherwise 1. It's 3 if the writing fails, other than by a closed pipe.
 
 Only tested:
 - Reading a plan, and noticing its mistakes. Generated plans are written out and read back, and each

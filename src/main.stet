@@ -41,7 +41,13 @@ fn main() -> u8 {
     any plan_file.read(_) returned given { given == scheduled }
   }
 
-  claim if plan_file.read failed _ { result == 2 and Outcome.of never called }
+  claim if plan_file.read failed _ or read_plan failed _ { result == 2 and Outcome.of never called }
+
+  // Unless it stops at its options, it only ends with 0 or 1 once a plan's report is written.
+  claim cli.read failed _ or result >= 2 or (Outcome.of returned _ and io.with_stdout returned _)
+
+  // Every plan that's accepted gets scheduled.
+  claim after plan_file.read(_) returned _ { Outcome.of returned _ }
 
   // A script can trust the exit code to say whether a clash remains.
   claim every Outcome.of(_) returned outcome {
