@@ -11,6 +11,11 @@ expect_count() {
   [ "$count" = "$1" ] || { echo "expected $1 lines that match '$2', but got $count"; exit 1; }
 }
 
+# Each plan that this runs needs well under a second, and minutes if every pair of legs is tried.
+run_in_time() {
+  timeout 20 "$PROGRAM" > out || { echo "$1: exit code $? (124 is too slow)"; exit 1; }
+}
+
 # A thousand jobs all want the same spot for the longest time allowed, so every pair clashes.
 awk 'BEGIN {
   print "gap 1000000000 m"
@@ -39,3 +44,19 @@ awk 'BEGIN {
 }' | "$PROGRAM" > out
 expect_line '^Clashes as planned: 10$'
 expect_line ' J5 +5 +5760 +5760 +530360 +J4$'
+
+# Two crews shuttle from either end to the middle of the road, 50,000 legs each, and would arrive
+# there together. One has to wait out the other's 10 minute pause, and 3 more to keep its distance.
+awk 'BEGIN {
+  print "gap 50 m"
+  for (n = 1; n <= 2; n++) {
+    home = (n - 1) * 4000
+    printf "job J%d\npriority %d\nlength 50 m\nstart 0 min at %d m\n", n, n, home
+    for (trip = 1; trip < 25000; trip++) {
+      printf "pause %d to %d min at %d m\n", trip * 60 - 10, trip * 60, trip % 2 ? 2000 : home
+    }
+    printf "finish %d min at %d m\n", 25000 * 60, home
+  }
+}' | run_in_time shuttles
+expect_line '^Clashes as planned: 12500$'
+expect_line ' J2 +2 +13 +13 +1500013 +J1$'
