@@ -53,6 +53,9 @@ fn smallest_delay(booked: [Booking], job: Job, gap: Meters) -> Int {
   claim result >= 0 and not is_blocked(booked, job, result, gap)
   claim every delay in 0..result { is_blocked(booked, job, delay, gap) }
 
+  // There can be a clash for every pair of legs, which is too many to keep.
+  claim never allocates
+
   var blocked = List<Span>()
   for at, other in booked {
     invariant every delay: Int {

@@ -60,3 +60,27 @@ awk 'BEGIN {
 }' | run_in_time shuttles
 expect_line '^Clashes as planned: 12500$'
 expect_line ' J2 +2 +13 +13 +1500013 +J1$'
+
+# Two crews with 50,000 legs each, in each way that they can share a road. The first does 10 m an
+# hour from 0 m. The columns are the second's first minute, first meter and meters an hour.
+while read -r shape minute meter speed; do
+  awk -v minute="$minute" -v meter="$meter" -v speed="$speed" '
+    function job(n, from, at, step) {
+      printf "job J%d\npriority %d\nlength 5 m\nstart %d min at %d m\n", n, n, from, at
+      for (hour = 1; hour < 25000; hour++) {
+        printf "pause %d to %d min at %d m\n", from + hour * 60 - 10, from + hour * 60, at + hour * step
+      }
+      printf "finish %d min at %d m\n", from + hour * 60, at + hour * step
+    }
+    BEGIN { print "gap 5 m"; job(1, 0, 0, 10); job(2, minute, meter, speed) }
+  ' | run_in_time "$shape"
+  expect_line '^Clashes that remain, between fixed jobs: none$'
+done <<SHAPES
+following    0       0       10
+catching-up  600     0       20
+head-on      0       250000  -10
+overtaken    0       1000    5
+standing     0       125000  0
+elsewhere    0       500000  10
+afterward    2000000 0       10
+SHAPES
