@@ -102,5 +102,7 @@ Checked at run time: that sums of delays, and the arithmetic for the report, don
 that a crew is on the road where its clash is placed. The command would stop, and not print a wrong
 answer. Tests try that on plans with the largest numbers.
 
-The time taken grows with the square of the number of moves and pauses. A thousand jobs with three
-pauses each take about a second, and fifty with 365 pauses each take 10 to 20 seconds.
+The time taken usually grows with the number of jobs times the number of moves and pauses in the
+plan. A thousand jobs with three pauses each, or fifty with 365, take under a second. That's only
+tested, and a plan that rules out its delays a few minutes at a time is slower. Every clash is
+listed, so a thousand jobs on one spot make half a million rows, and take about 250 MB.

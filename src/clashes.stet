@@ -3,6 +3,7 @@
 part proofs/clashes
 
 import ./geometry { Meters, clashing_steps, legs_clash_in }
+import ./plan
 import ./schedule { Booking }
 import ./spans { Span, are_apart, covers }
 
@@ -34,13 +35,14 @@ pub fn runs_between(a: Booking, b: Booking, gap: Meters) -> List<Span> {
     invariant are_apart(runs)
     invariant every run in runs { run.last < first_step(a, i) }
 
-    for j, b_leg in b.job.legs {
+    (from, to) = b.job.legs_in(b.delay, a_leg.steps(a.delay))
+    for j in from..to {
       invariant are_apart(runs)
       invariant every run in runs {
         run.last < first_step(a, i + 1) and run.last < max(first_step(a, i), first_step(b, j))
       }
 
-      spans.add(edit runs, clashing_steps(a_leg, a.delay, b_leg, b.delay, gap))
+      spans.add(edit runs, clashing_steps(a_leg, a.delay, b.job.legs[j], b.delay, gap))
     }
   }
 
@@ -165,22 +167,24 @@ pub fn Clash.meeting(self, bookings: [Booking]) -> Int? {
 
   a = bookings[@upper]
   b = bookings[@lower]
-  proof legs_are_in_order(a.job.legs)
-  proof legs_are_in_order(b.job.legs)
-  for i, a_leg in a.job.legs {
+  proof plan.legs_are_in_order(a.job.legs)
+  proof plan.legs_are_in_order(b.job.legs)
+  (a_from, a_to) = a.job.legs_in(a.delay, @steps)
+  for i in a_from..a_to {
     invariant every step in @steps.first..=@steps.last {
       every done in a.job.legs[..i] {
         every b_leg in b.job.legs { not legs_clash_in(step, done, a.delay, b_leg, b.delay, 0) }
       }
     }
 
-    if a_leg.steps(a.delay).intersection(@steps).is_empty() { continue }
-    for j, b_leg in b.job.legs {
+    a_leg = a.job.legs[i]
+    (b_from, b_to) = b.job.legs_in(b.delay, a_leg.steps(a.delay).intersection(@steps))
+    for j in b_from..b_to {
       invariant every step in @steps.first..=@steps.last {
         every done in b.job.legs[..j] { not legs_clash_in(step, a_leg, a.delay, done, b.delay, 0) }
       }
 
-      overlap = clashing_steps(a_leg, a.delay, b_leg, b.delay, 0).intersection(@steps)
+      overlap = clashing_steps(a_leg, a.delay, b.job.legs[j], b.delay, 0).intersection(@steps)
       if not overlap.is_empty() { return overlap.first }
     }
   }

@@ -62,6 +62,12 @@ pub spec fn too_close(a: Leg, a_delay: Int, b: Leg, b_delay: Int, gap: Int, now:
 // What a clash is. Every claim about clashes comes down to this.
 pub spec fn legs_clash(a: Leg, a_delay: Int, b: Leg, b_delay: Int, gap: Int) -> Bool {
   opaque
+
+  claim if result {
+    a.start.minute + a_delay < b.end.minute + b_delay
+      and b.start.minute + b_delay < a.end.minute + a_delay
+  }
+
   any now: Instant { too_close(a, a_delay, b, b_delay, gap, now) }
 }
 
@@ -107,17 +113,6 @@ pub fn clashing_delays(a: Leg, a_delay: Int, b: Leg, gap: Meters) -> Span {
   }
 
   clashing_shifts(a, b, gap).plus(a_delay)
-}
-
-pub fn is_clash(a: Leg, a_delay: Int, b: Leg, b_delay: Int, gap: Meters) -> Bool {
-  claim result == legs_clash(a, a_delay, b, b_delay, gap) by {
-    corners_decide(a, a_delay, b, b_delay, gap)
-  }
-
-  // Most legs share no time, and that's much quicker to see.
-  shift = b_delay - a_delay
-  a.start.minute - b.end.minute < shift < a.end.minute - b.start.minute
-    and clashing_shifts(a, b, gap).has(shift)
 }
 
 // Clashes are reported in steps of a hundredth of a minute. Step n lasts from n / 100 to

@@ -1,6 +1,7 @@
 // The jobs on one road, in the order in which they get to use it.
 
 import ./geometry { Leg, Meters, Point }
+import ./spans { Span }
 
 pub type Rank = Int where it >= 1
 pub type Priority = fixed | ranked(Rank)
@@ -9,11 +10,39 @@ pub type Priority = fixed | ranked(Rank)
 pub type Legs = List<Leg>
   where it.size > 0 and every i in 1..it.size { it[i - 1].end == it[i].start }
 
+pub proof fn legs_are_in_order(legs: [Leg]) {
+  require every i in 1..legs.size { legs[i - 1].end == legs[i].start }
+  claim every later in 0..legs.size {
+    every earlier in 0..later { legs[earlier].end.minute <= legs[later].start.minute }
+  }
+
+  if legs.size > 1 { legs_are_in_order(legs[..legs.size - 1]) }
+}
+
 pub data Job { name: Text, priority: Priority, legs: Legs }
 
 pub fn Job.is_fixed(self) -> Bool { @priority is :fixed }
 pub fn Job.start(self) -> Point { @legs[0].start }
 pub fn Job.finish(self) -> Point { @legs[@legs.size - 1].end }
+
+// Returns `(from, to)`, where `@legs[from..to]` are the legs that are under way in `steps`.
+pub fn Job.legs_in(self, delay: Int, steps: Span) -> (Size, Size) {
+  claim result.0 <= result.1 <= @legs.size
+  claim every leg in @legs[..result.0] { 100 * (leg.end.minute + delay) <= steps.first }
+  claim every leg in @legs[result.1..] { 100 * (leg.start.minute + delay) > steps.last }
+
+  proof legs_are_in_order(@legs)
+  from = @legs.partition_point(leg => leg.steps(delay).last < steps.first)
+  to = @legs.partition_point(leg => leg.steps(delay).first <= steps.last)
+  prove if to < @legs.size { 100 * (@legs[to].start.minute + delay) > steps.last }
+  prove every i in to..@legs.size { @legs[to].start.minute <= @legs[i].start.minute }
+  (from, max(from, to))
+}
+
+// The steps from the job's start to its finish.
+pub fn Job.steps(self, delay: Int) -> Span {
+  @legs[0].steps(delay).hull(@legs[@legs.size - 1].steps(delay))
+}
 
 // A lower number goes first, and fixed jobs go before all others.
 fn Job.precedence(self) -> Int {

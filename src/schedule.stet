@@ -1,8 +1,8 @@
 // Delays each job just enough to clear the jobs above it.
 
-import ./geometry { Leg, Meters, clashing_delays, is_clash, legs_clash }
+import ./geometry { Leg, Meters, clashing_delays, legs_clash }
 import ./plan { Job, Plan }
-import ./spans { Span, covers }
+import ./spans { Span }
 
 // A job, moved later as a whole by `delay` minutes.
 pub data Booking { job: Job, delay: Int }
@@ -12,7 +12,8 @@ pub fn as_planned(plan: Plan) -> List<Booking> { plan.jobs.map(job => Booking { 
 // The road that the crew occupies at some time in `steps`, or none if it isn't on the road then.
 pub fn Booking.road_used(self, steps: Span) -> Span? {
   var used: Span? = none
-  for leg in @job.legs {
+  (from, to) = @job.legs_in(@delay, steps)
+  for leg in @job.legs[from..to] {
     road = leg.road_used(@delay, steps) else continue
     used = road.hull(used else road)
   }
@@ -30,21 +31,73 @@ spec fn is_blocked(booked: [Booking], job: Job, delay: Int, gap: Int) -> Bool {
   any other in booked { jobs_clash(other.job, other.delay, job, delay, gap) }
 }
 
-// Adds the delays at which `job` would clash with `other`.
-fn add_clashing_delays(edit blocked: List<Span>, other: Booking, job: Job, gap: Meters) {
-  claim every delay: Int {
-    if delay >= 0 {
-      covers(blocked, delay)
-        == (covers(old blocked, delay) or jobs_clash(other.job, other.delay, job, delay, gap))
-    }
+// Moves `job` on from `delay`, past each clash with one leg of another job that it comes upon.
+fn push_past_leg(other: Leg, other_delay: Int, job: Job, delay: Int, gap: Meters) -> Int {
+  claim result >= delay
+  claim every passed in delay..result {
+    any leg in job.legs { legs_clash(other, other_delay, leg, passed, gap) }
   }
 
-  for other_leg in other.job.legs {
-    for leg in job.legs {
-      span = clashing_delays(other_leg, other.delay, leg, gap)
-      if span.last >= 0 { spans.add(edit blocked, span) }
-    }
+  claim if result == delay {
+    every leg in job.legs { not legs_clash(other, other_delay, leg, delay, gap) }
   }
+
+  // As the job moves later, it's the earlier legs that come level with the other one.
+  proof plan.legs_are_in_order(job.legs)
+  (_, begun) = job.legs_in(delay, other.steps(other_delay))
+  var later = delay
+  for i in reverse 0..begun {
+    invariant later >= delay and every passed in delay..later {
+      any leg in job.legs { legs_clash(other, other_delay, leg, passed, gap) }
+    }
+
+    invariant if later == delay {
+      every j in i..job.legs.size { not legs_clash(other, other_delay, job.legs[j], delay, gap) }
+    }
+
+    leg = job.legs[i]
+    if leg.end.minute + later <= other.start.minute + other_delay { break }
+    blocked = clashing_delays(other, other_delay, leg, gap)
+    if blocked.has(later) { later = blocked.last + 1 }
+  }
+
+  later
+}
+
+// The same for each leg of this booking. Moving on may bring a new clash with a leg that has been
+// passed, so the delay is only known to be clear if it hasn't changed.
+fn Booking.push_back(self, job: Job, delay: Int, gap: Meters) -> Int {
+  claim result >= delay
+  claim every passed in delay..result { jobs_clash(@job, @delay, job, passed, gap) }
+  claim if result == delay { not jobs_clash(@job, @delay, job, delay, gap) }
+  claim if result > delay { delay < @job.finish().minute + @delay }
+
+  proof plan.legs_are_in_order(@job.legs)
+  proof plan.legs_are_in_order(job.legs)
+  (over, _) = @job.legs_in(@delay, job.steps(delay))
+  var later = delay
+  for i in over..@job.legs.size {
+    invariant later >= delay
+    invariant every passed in delay..later { jobs_clash(@job, @delay, job, passed, gap) }
+    invariant if later == delay {
+      every done in @job.legs[..i] {
+        every leg in job.legs { not legs_clash(done, @delay, leg, delay, gap) }
+      }
+    }
+
+    own = @job.legs[i]
+    if job.finish().minute + later <= own.start.minute + @delay { break }
+    later = push_past_leg(own, @delay, job, later, gap)
+  }
+
+  later
+}
+
+spec fn last_finish(booked: [Booking]) -> Int {
+  claim every other in booked { other.job.finish().minute + other.delay <= result }
+
+  last = booked.last() else return 0
+  max(last_finish(booked[..booked.size - 1]), last.job.finish().minute + last.delay)
 }
 
 // Waiting longer can bring a new clash, so the delays that work aren't one range, and a binary
@@ -56,18 +109,25 @@ fn smallest_delay(booked: [Booking], job: Job, gap: Meters) -> Int {
   // There can be a clash for every pair of legs, which is too many to keep.
   claim never allocates
 
-  var blocked = List<Span>()
-  for at, other in booked {
-    invariant every delay: Int {
-      if delay >= 0 {
-        covers(blocked, delay) == is_blocked(booked[..at], job, delay, gap)
+  var delay = 0
+  loop {
+    invariant delay >= 0 and every passed in 0..delay { is_blocked(booked, job, passed, gap) }
+    decreases max(last_finish(booked) - delay, 0)
+
+    tried = delay
+    for at, other in booked {
+      invariant delay >= tried and every passed in 0..delay { is_blocked(booked, job, passed, gap) }
+      invariant if delay == tried {
+        not is_blocked(booked[..at], job, tried, gap)
+      } else {
+        tried < last_finish(booked)
       }
+
+      delay = other.push_back(job, delay, gap)
     }
 
-    add_clashing_delays(edit blocked, other, job, gap)
+    if delay == tried { return delay }
   }
-
-  spans.first_uncovered(blocked)
 }
 
 // There's a booking for each of the plan's jobs, in the same order. No job is lost, changed or
@@ -106,7 +166,17 @@ pub fn revise(plan: Plan) -> List<Booking> {
 
   var booked = List<Booking>()
   for job in plan.jobs {
-    delay = if job.is_fixed() { 0 } else { smallest_delay(booked, job, plan.gap) }
+    delay = if job.is_fixed() {
+      0
+    } else {
+      // In order of time, one round of the search can pass a whole queue of jobs.
+      smallest_delay(
+        booked.sorted_by(other => other.job.start().minute + other.delay),
+        job,
+        plan.gap,
+      )
+    }
+
     booked.push(Booking { job, delay })
   }
 
@@ -116,7 +186,7 @@ pub fn revise(plan: Plan) -> List<Booking> {
 fn Booking.blocks(self, job: Job, delay: Int, gap: Meters) -> Bool {
   claim result == jobs_clash(@job, @delay, job, delay, gap)
 
-  @job.legs.any(own => job.legs.any(leg => is_clash(own, @delay, leg, delay, gap)))
+  @push_back(job, delay, gap) > delay
 }
 
 // The names of the jobs above that a delayed job would clash with if it started a minute sooner.

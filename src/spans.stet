@@ -34,25 +34,6 @@ pub spec fn covers(spans: [Span], n: Int) -> Bool {
   any span in spans { span.first <= n <= span.last }
 }
 
-// Returns the first number from 0 on that's in none of the spans.
-pub fn first_uncovered(spans: [Span]) -> Int {
-  claim result >= 0 and not covers(spans, result)
-  claim every n in 0..result { covers(spans, n) }
-
-  in_order = spans.sorted_by(span => span.first)
-  var candidate = 0
-  for at, span in in_order {
-    // Every number that has been skipped is in some span.
-    invariant candidate >= 0 and every n in 0..candidate { covers(spans, n) }
-    invariant every passed in in_order[..at] { passed.last < candidate }
-
-    if span.first > candidate { break }
-    candidate = max(candidate, span.last + 1)
-  }
-
-  candidate
-}
-
 // The spans are in order, with at least one number between each and the next.
 pub spec fn are_apart(spans: [Span]) -> Bool {
   (every span in spans { span.first <= span.last }) and every j in 0..spans.size {

@@ -8,6 +8,3 @@ test "spans that touch or overlap are joined, and others are kept apart" {
 
   expect list == [span(2, 8), span(10, 11)]
 }
-
-expect first_uncovered([]) == 0
-expect first_uncovered([span(7, 9), span(3, 5), span(-4, 2), span(1, 1)]) == 6

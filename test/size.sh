@@ -11,7 +11,7 @@ expect_count() {
   [ "$count" = "$1" ] || { echo "expected $1 lines that match '$2', but got $count"; exit 1; }
 }
 
-# Each plan that this runs needs well under a second, and minutes if every pair of legs is tried.
+# Each plan that this runs needs about a second or less, and minutes if the search goes wrong.
 run_in_time() {
   timeout 20 "$PROGRAM" > out || { echo "$1: exit code $? (124 is too slow)"; exit 1; }
 }
@@ -84,3 +84,17 @@ standing     0       125000  0
 elsewhere    0       500000  10
 afterward    2000000 0       10
 SHAPES
+
+# One crew comes to 1000 m once in 2,000 minutes, and the other turns there every 2 minutes, so each
+# of a million pairs of legs rules out its own few delays. The search mustn't start over for each.
+awk 'BEGIN {
+  print "gap 0 m\njob Rare\npriority 1\nlength 5 m\nstart 0 min at 2000 m"
+  for (n = 0; n < 1000; n++) {
+    printf "pause %d to %d min at 1000 m\n", n * 2000 + 1, n * 2000 + 3
+    printf "pause %d to %d min at 2000 m\n", n * 2000 + 4, n * 2000 + 2000
+  }
+  print "finish 2000000 min at 2000 m\njob Often\npriority 2\nlength 5 m\nstart 0 min at 0 m"
+  for (n = 1; n < 2000; n++) printf "pause %d to %d min at %d m\n", n, n, n % 2 * 1000
+  print "finish 2000 min at 0 m"
+}' | run_in_time "rare and often"
+expect_line ' Often +2 +1998003 +1998003 +2000003 +Rare$'

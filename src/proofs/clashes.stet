@@ -51,12 +51,3 @@ spec fn first_step(booking: Booking, leg: Int) -> Int {
 
   100 * (minute + booking.delay)
 }
-
-proof fn legs_are_in_order(legs: [geometry.Leg]) {
-  require every i in 1..legs.size { legs[i - 1].end == legs[i].start }
-  claim every later in 0..legs.size {
-    every earlier in 0..later { legs[earlier].end.minute <= legs[later].start.minute }
-  }
-
-  if legs.size > 1 { legs_are_in_order(legs[..legs.size - 1]) }
-}
