@@ -35,8 +35,24 @@ pub fn runs_between(a: Booking, b: Booking, gap: Meters) -> List<Span> {
     invariant are_apart(runs)
     invariant every run in runs { run.last < first_step(a, i) }
 
+    // The runs are exact for the legs of a that are done.
+    invariant every step: Int {
+      covers(runs, step) == any done in a.job.legs[..i] {
+        any b_leg in b.job.legs { legs_clash_in(step, done, a.delay, b_leg, b.delay, gap) }
+      }
+    }
+
     (from, to) = b.job.legs_in(b.delay, a_leg.steps(a.delay))
+    spec earlier = runs
     for j in from..to {
+      // Legs before `from` are over before this one starts, so they add nothing.
+      invariant every step: Int {
+        covers(runs, step)
+          == (covers(earlier, step) or any done in b.job.legs[..j] {
+            legs_clash_in(step, a_leg, a.delay, done, b.delay, gap)
+          })
+      }
+
       invariant are_apart(runs)
       invariant every run in runs {
         run.last < first_step(a, i + 1) and run.last < max(first_step(a, i), first_step(b, j))
