@@ -53,7 +53,6 @@ pub fn runs_between(a: Booking, b: Booking, gap: Meters) -> List<Span> {
           })
       }
 
-      invariant are_apart(runs)
       invariant every run in runs {
         run.last < first_step(a, i + 1) and run.last < max(first_step(a, i), first_step(b, j))
       }

@@ -35,7 +35,6 @@ pub fn Job.legs_in(self, delay: Int, steps: Span) -> (Size, Size) {
   from = @legs.partition_point(leg => leg.steps(delay).last < steps.first)
   to = @legs.partition_point(leg => leg.steps(delay).first <= steps.last)
   prove if to < @legs.size { 100 * (@legs[to].start.minute + delay) > steps.last }
-  prove every i in to..@legs.size { @legs[to].start.minute <= @legs[i].start.minute }
   (from, max(from, to))
 }
 

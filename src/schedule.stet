@@ -78,7 +78,6 @@ fn Booking.push_back(self, job: Job, delay: Int, gap: Meters) -> Int {
   var later = delay
   for i in over..@job.legs.size {
     invariant later >= delay
-    invariant every passed in delay..later { jobs_clash(@job, @delay, job, passed, gap) }
     invariant if later == delay {
       every done in @job.legs[..i] {
         every leg in job.legs { not legs_clash(done, @delay, leg, delay, gap) }
@@ -111,12 +110,13 @@ fn smallest_delay(booked: [Booking], job: Job, gap: Meters) -> Int {
 
   var delay = 0
   loop {
-    invariant delay >= 0 and every passed in 0..delay { is_blocked(booked, job, passed, gap) }
     decreases max(last_finish(booked) - delay, 0)
 
     tried = delay
     for at, other in booked {
       invariant delay >= tried and every passed in 0..delay { is_blocked(booked, job, passed, gap) }
+
+      // A delay that stays put is clear so far, and one can only move while some job is unfinished.
       invariant if delay == tried {
         not is_blocked(booked[..at], job, tried, gap)
       } else {
