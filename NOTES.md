@@ -6,7 +6,10 @@
   delay would have cleared.
 - **How close is too close?** The spec gives no distance, so each plan has to state its own gap.
 - **Does a paused crew still occupy the road?** Here it does, since its machines stay there.
-- **Who goes first when priorities are equal?** Here, the job that comes first in the plan.
+- **Who goes first when priorities are equal?** Here, the job that comes first in the plan. The
+  other is delayed for it, though the spec only speaks of clearing jobs of higher priority.
+- **How should the chart tell more than 52 jobs apart?** Here the letters start again, so two crews
+  can have the same one. The tables give names, and aren't affected.
 
 ## Rules that must always hold
 1. No clash is missed, even one that begins and ends between two whole minutes, and no clash is
@@ -29,8 +32,8 @@
 - Lines end with LF or CR LF. Any other line break in the middle of one is refused, even in a
   comment, since it could hide a job or a pause.
 - The limit of 1,000,000,000 keeps the arithmetic exact. Delays may take a job beyond it.
-- A clash's times are rounded outward to a hundredth of a minute, and its place to a meter. Two
-  clashes of the same crews with no clear hundredth between them are listed as one.
-- A clash's place is the road that both crews use during it, or the road between them if they share
-  none.
-- A crew marks every cell of the chart that it touches. The letters start again after 52 jobs.
+- A clash's times are rounded outward to a hundredth of a minute. Two clashes of the same crews with
+  no clear hundredth between them are listed as one.
+- A clash's place is the road that both crews use in those times, or the road between them if they
+  share none. Each crew's road is rounded outward to a meter, so the road between is rounded inward.
+- A crew marks every cell of the chart that it touches.

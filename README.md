@@ -92,11 +92,13 @@ chart are printed from. Between those, for every plan and every fraction of a mi
 
 Only tested:
 - Reading a plan, and noticing its mistakes. Generated plans are written out and read back, and each
-  word of each kind of line is made wrong in turn.
+  word of each kind of line is made wrong in turn. So are line breaks, and names that look alike are
+  tried in pairs.
 - Where a clash is, and printing the tables. The command's whole output is compared with a slow
   model's, on generated plans of up to six small jobs.
 - The chart. Each cell and label is checked on such plans, and the letters on one of 107 jobs.
-- That the proofs' definition of a clash is the right one. The model has its own, and they agree.
+- That the proofs' definition of a clash is the right one. The model has its own, and they agree on
+  those small plans.
 
 Checked at run time: that sums of delays, and the arithmetic for the report, don't overflow, and
 that a crew is on the road where its clash is placed. The command would stop, and not print a wrong
