@@ -107,4 +107,5 @@ answer. Tests try that on plans with the largest numbers.
 The time taken usually grows with the number of jobs times the number of moves and pauses in the
 plan. A thousand jobs with three pauses each, or fifty with 365, take under a second. That's only
 tested, and a plan that rules out its delays a few minutes at a time is slower. Every clash is
-listed, so a thousand jobs on one spot make half a million rows, and take about 250 MB.
+listed, so a thousand jobs on one spot make half a million rows, and take about 250 MB. Drawing that
+many clashes on a chart of 1,000 rows takes most of a minute.
