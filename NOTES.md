@@ -1,29 +1,24 @@
 # Notes
 
 ## Open questions about the spec
-- **Does a job give way to a fixed job of lower priority?** Here every fixed job outranks every
-  other job, and so has no priority number. Otherwise two crews could be sent into a clash that a
-  delay would have cleared.
-- **How close is too close?** The spec gives no distance, so each plan has to state its own gap.
-- **Does a paused crew still occupy the road?** Here it does, since its machines stay there.
-- **Who goes first when priorities are equal?** Here, the job that comes first in the plan. The
-  other is delayed for it, though the spec only speaks of clearing jobs of higher priority.
-- **How should the chart tell more than 52 jobs apart?** Here the letters start again, so two crews
-  can have the same one. The tables give names, and aren't affected.
+None.
 
 ## Rules that must always hold
 1. No clash is missed, even one that begins and ends between two whole minutes, and no clash is
    made up.
 2. In the revised plan, two crews clash only if both jobs are fixed.
-3. No job waits a minute longer than it must to clear the jobs above it.
+3. No job waits a minute longer than it must to clear the jobs above it and keep behind its leaders.
 4. Fixed jobs never move, and every clash between them is reported.
 5. A delay only moves a job later. No job is lost, brought forward, sped up or sent elsewhere.
 6. A plan with a mistake in it is refused, and never scheduled by a guess.
+7. No crew reaches any point too soon after its leader, even by a fraction of a minute, unless its
+   job is fixed, and then that's reported.
 
 ## Other rules that a user would notice
 - Exactly the gap is far enough, and a crew may start at the minute that another finishes.
 - A delay moves the whole job, pauses included. A crew that's waiting to start takes up no road.
-- Priority says who gives way, and not who works first: a lower job goes earlier if it fits there.
+- Priority says who gives way, and not who works first: a lower job goes earlier if it fits there,
+  and its follow lines allow it.
 - A crew may turn back or change speed at a pause, and a pause may take no time.
 - The gap comes before the first job. Names are unique, a length is at least 1 m, and a job lasts at
   least a minute. The first mistake that's found ends the run.
@@ -36,4 +31,15 @@
   no clear hundredth between them are listed as one.
 - A clash's place is the road that both crews use in those times, or the road between them if they
   share none. Each crew's road is rounded outward to a meter, so the road between is rounded inward.
-- A crew marks every cell of the chart that it touches.
+- A crew marks every cell of the chart that it touches. After 52 jobs the letters start again.
+- A follower may first reach a point no sooner than its line's minutes after the leader has left it
+  for the last time. A crew is only on the points strictly between its ends. The gap still applies.
+- A leader's name is matched as names are compared for repeats. It may hold the word "by".
+- A follow line is refused if it names no job, the job itself, a leader that the job already has, or
+  one with which it shares no road. A job that isn't fixed can only follow one that's taken before it.
+  These mistakes are looked for once the rest of the plan is read, in the order of the lines.
+- A fixed job may follow any other, and that changes nobody's delay. If it's too soon in the revised
+  plan, the exit code is 1.
+- Only a plan with a follow line gets the two tables of jobs that are out of order. Their rows go by
+  the follower's place in the revised plan, then the leader's. "Where" is rounded outward to a meter,
+  and may take in road on which the line is kept. The chart marks only clashes.
