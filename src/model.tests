@@ -195,3 +195,43 @@ pub fn place(clash: Clash, bookings: [Booking], first: Int, last: Int) -> (Int, 
   ends = [a.0, a.1, b.0, b.1].sorted()
   (ends[1], ends[2])
 }
+
+// Following is tried at points that are a whole number of specks along the road, and timed in
+// ticks. A small crew passes each such point at an even tick, since 27,720 divides by any travel up
+// to 12.
+pub const specks_per_meter = 10_000
+pub const ticks_per_minute = 2 * 27_720 * specks_per_meter
+
+fn is_on(crew: Leg, point: Int, time: Int) -> Bool {
+  whole = (crew.end.minute - crew.start.minute) * ticks_per_minute
+  done = time - crew.start.minute * ticks_per_minute
+  near_end = crew.start.meter * whole + (crew.end.meter - crew.start.meter) * done
+  near_end * specks_per_meter < point * whole < (near_end + crew.length * whole) * specks_per_meter
+}
+
+// The ticks at which a crew first arrives at a point and last leaves it, or none if it's never
+// there.
+pub fn visit(booking: Booking, point: Int) -> (Int, Int)? {
+  var times = List<Int>()
+  for crew in booking.job.legs {
+    from = crew.start.minute * ticks_per_minute
+    to = crew.end.minute * ticks_per_minute
+    travel = (crew.end.meter - crew.start.meter) * specks_per_meter
+
+    // It can only get on or off the point as the leg starts or ends, or as one of its ends passes.
+    var changes: List<Int> = [from, to]
+    for end in [crew.start.meter, crew.start.meter + crew.length] {
+      if travel != 0 {
+        changes.push(from + (point - end * specks_per_meter) * (to - from) / travel)
+      }
+    }
+
+    changes = changes.filter(time => from <= time <= to).sorted()
+    for i in 1..changes.size {
+      if is_on(crew, point, (changes[i - 1] + changes[i]) / 2) { times.extend(changes[i - 1..=i]) }
+    }
+  }
+
+  delay = booking.delay * ticks_per_minute
+  ((try times.min()) + delay, (try times.max()) + delay)
+}
