@@ -235,3 +235,37 @@ pub fn visit(booking: Booking, point: Int) -> (Int, Int)? {
   delay = booking.delay * ticks_per_minute
   ((try times.min()) + delay, (try times.max()) + delay)
 }
+
+// The whole meters, and a speck to either side of each. Two small crews' times at a whole meter
+// differ by whole 144ths of a minute, and a speck of road changes that by much less, so these miss
+// nothing.
+fn points() -> List<Int> {
+  List.filled_by(17, meter => meter * specks_per_meter).flat_map(at => [at - 1, at, at + 1])
+}
+
+pub fn share_road(a: Job, b: Job) -> Bool {
+  points()
+    .any(point => [a, b].all(each => visit(Booking { job: each, delay: 0 }, point) is not none))
+}
+
+// The points at which the follower arrives less than `minutes` after its leader has left, in order.
+pub fn points_too_soon(leader: Booking, follower: Booking, minutes: Int) -> List<Int> {
+  points().filter(point => {
+    (_, left) = visit(leader, point) else return false
+    (arrived, _) = visit(follower, point) else return false
+    arrived < left + minutes * ticks_per_minute
+  })
+}
+
+// The fewest whole minutes that the follower would have to move.
+pub fn minutes_too_soon(leader: Booking, follower: Booking, minutes: Int) -> Int {
+  var moved = copy follower
+  while not points_too_soon(leader, moved, minutes).is_empty() { moved.delay += 1 }
+  moved.delay - follower.delay
+}
+
+// The meter marks around the points at which the follower is too soon.
+pub fn place_too_soon(leader: Booking, follower: Booking, minutes: Int) -> (Int, Int)? {
+  found = points_too_soon(leader, follower, minutes)
+  ((try found.min()).floor_div(specks_per_meter), (try found.max()).ceil_div(specks_per_meter))
+}
