@@ -1,9 +1,46 @@
 // Whether one job keeps far enough behind another, at every point of the road that they share.
 
-import ./geometry { Minute }
-import ./outline { Edge, Outline }
+import ./geometry { Instant, Minute }
+import ./outline { Edge, Outline, Spot, is_on }
 import ./plan { Job }
 import ./spans { Span }
+
+// Whether a + a_more < b + b_more, in minutes, multiplied out.
+pub spec fn is_sooner(a: Instant, a_more: Int, b: Instant, b_more: Int) -> Bool {
+  (a.ticks + a_more * a.per_minute) * b.per_minute
+    < (b.ticks + b_more * b.per_minute) * a.per_minute
+}
+
+// The job is on this spot before, or less than `minutes` after, some time at which its leader is.
+pub spec fn too_soon_at(
+  spot: Spot,
+  leader: Job,
+  leader_delay: Int,
+  job: Job,
+  delay: Int,
+  minutes: Int,
+) -> Bool {
+  opaque
+
+  any leader_leg in leader.legs {
+    any leg in job.legs {
+      any leader_time: Instant {
+        any time: Instant {
+          is_on(leader_leg, spot, leader_time)
+            and is_on(leg, spot, time)
+            and is_sooner(time, delay, leader_time, leader_delay + minutes)
+        }
+      }
+    }
+  }
+}
+
+// What it is to follow too soon. Every claim about the order of work comes down to this.
+pub spec fn too_soon(leader: Job, leader_delay: Int, job: Job, delay: Int, minutes: Int) -> Bool {
+  opaque
+
+  any spot: Spot { too_soon_at(spot, leader, leader_delay, job, delay, minutes) }
+}
 
 // To keep behind its leader at the point x of `meters`, a job needs a delay of
 // `(base + slope * x) / scale` minutes.
@@ -55,6 +92,13 @@ pub fn share_road(a: Job, b: Job) -> Bool {
 
 // The smallest delay that keeps `job` the given minutes behind `leader`. Any longer one does too.
 pub fn least_delay(leader: Job, leader_delay: Int, job: Job, minutes: Minute) -> Int {
+  claim result >= 0
+  claim every delay: Int {
+    if delay >= 0 {
+      too_soon(leader, leader_delay, job, delay, minutes) == (delay < result)
+    }
+  }
+
   var least = 0
   for need in needs(leader, leader_delay, job, minutes) { least = max(least, need.least_delay()) }
   least

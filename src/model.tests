@@ -6,7 +6,7 @@
 
 import ./clashes { Clash }
 import ./geometry { Leg, Point }
-import ./plan { Job, Priority }
+import ./plan { Follow, Job, Priority }
 import ./schedule { Booking }
 import ./spans { Span }
 
@@ -124,19 +124,62 @@ pub fn clash_steps(a: Job, a_delay: Int, b: Job, b_delay: Int, gap: Int) -> List
   steps.sorted()
 }
 
-// Takes the jobs in priority order, and tries each delay in turn.
-pub fn revise(given: [Job], gap: Int) -> List<Booking> {
-  var booked = List<Booking>()
-  for priority in [Priority.fixed, :ranked(1), :ranked(2), :ranked(3)] {
-    for next in given.filter(each => each.priority == priority) {
-      var delay = 0
-      while priority != :fixed
-          and booked.any(other => clash_steps(other.job, other.delay, next, delay, gap).size > 0) {
-        delay += 1
-      }
+fn in_order(given: [Job]) -> List<Job> {
+  [Priority.fixed, :ranked(1), :ranked(2), :ranked(3)].flat_map(
+    priority => given.filter(each => each.priority == priority)
+  )
+}
 
-      booked.push(Booking { job: next, delay })
+pub data SmallFollow { follower: Small, leader: Small, minutes: Small }
+pub type SmallFollows = List<SmallFollow> where it.size <= 8
+
+// Those of the lines that a plan of these jobs may have.
+pub fn follows(given: [Job], lines: [SmallFollow]) -> List<Follow> {
+  taken = in_order(given)
+  var kept = List<Follow>()
+  if taken.is_empty() { return kept }
+  for line in lines {
+    a = line.follower % taken.size
+    b = line.leader % taken.size
+    (follower, leader) = if a > b or taken[a].priority is :fixed { (a, b) } else { (b, a) }
+    if follower != leader
+        and share_road(taken[follower], taken[leader])
+        and not kept.any(had => had.follower == follower and had.leader == leader) {
+      kept.push(Follow { follower, leader, minutes: line.minutes })
     }
+  }
+
+  kept
+}
+
+// The names of the jobs above that `next` would clash with, or follow too soon.
+pub fn in_the_way(above: [Booking], next: Booking, lines: [Follow], gap: Int) -> List<Text> {
+  var names = List<Text>()
+  for index, other in above {
+    is_too_soon = lines.any(line => {
+      line.follower == above.size
+        and line.leader == index
+        and points_too_soon(other, next, line.minutes).size > 0
+    })
+
+    if is_too_soon or clash_steps(other.job, other.delay, next.job, next.delay, gap).size > 0 {
+      names.push(other.job.name)
+    }
+  }
+
+  names
+}
+
+// Takes the jobs in priority order, and tries each delay in turn.
+pub fn revise(given: [Job], gap: Int, lines: [Follow] = []) -> List<Booking> {
+  var booked = List<Booking>()
+  for each_job in in_order(given) {
+    var next = Booking { job: each_job, delay: 0 }
+    while each_job.priority != :fixed and in_the_way(booked, next, lines, gap).size > 0 {
+      next.delay += 1
+    }
+
+    booked.push(next)
   }
 
   booked

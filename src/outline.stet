@@ -3,9 +3,22 @@
 // Meter n is the road from mark n to mark n + 1. A crew's shape has its corners on the marks, so
 // within one meter each of its edges is a straight line.
 
-import ./geometry { Leg }
+import ./geometry { Instant, Leg, is_under_way, scaled_position }
 import ./plan { Job }
 import ./spans { Span }
+
+// The point `units / per_meter`, in meters. Both numbers may be of any size.
+pub spec data Spot { units: Int, per_meter: Int }
+
+// The crew, with no delay, has one end on each side of the spot.
+pub spec fn is_on(leg: Leg, spot: Spot, now: Instant) -> Bool {
+  scale = (leg.end.minute - leg.start.minute) * now.per_minute
+  near_end = scaled_position(leg, 0, now)
+  spot.per_meter > 0
+    and is_under_way(leg, 0, now)
+    and near_end * spot.per_meter < spot.units * scale
+    and spot.units * scale < (near_end + leg.length * scale) * spot.per_meter
+}
 
 pub type Side = arrival | departure
 

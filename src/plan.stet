@@ -1,6 +1,6 @@
 // The jobs on one road, in the order in which they get to use it.
 
-import ./geometry { Leg, Meters, Point }
+import ./geometry { Leg, Meters, Minute, Point }
 import ./spans { Span }
 
 pub type Rank = Int where it >= 1
@@ -55,8 +55,23 @@ pub spec fn may_go_before(a: Priority, b: Priority) -> Bool {
   a is :fixed or (a is :ranked(a_rank) and b is :ranked(b_rank) and a_rank <= b_rank)
 }
 
+// One job keeps `minutes` behind another. `follower` and `leader` are their places in the plan.
+pub data Follow { follower: Size, leader: Size, minutes: Minute }
+
+// A job's delay depends on its leaders', so they have to be taken first, unless it never moves.
+pub fn Follow.can_be_scheduled(self, jobs: [Job]) -> Bool {
+  @follower < jobs.size
+    and @leader < jobs.size
+    and (@leader < @follower or jobs[@follower].is_fixed())
+}
+
 // `gap` is the clear road that any two crews have to keep between them.
-pub type Plan { pub readonly gap: Meters, pub readonly jobs: List<Job> }
+pub type Plan {
+  pub readonly gap: Meters,
+  pub readonly jobs: List<Job>,
+  pub readonly follows: List<Follow> = [],
+}
+  claim every follow in @follows { follow.can_be_scheduled(@jobs) }
   claim every later in 0..@jobs.size {
     every earlier in 0..later {
       may_go_before(@jobs[earlier].priority, @jobs[later].priority)
@@ -64,7 +79,7 @@ pub type Plan { pub readonly gap: Meters, pub readonly jobs: List<Job> }
   }
 
 pub fn Plan.new(gap: Meters, jobs: [Job]) -> Plan {
-  claim result.gap == gap and is_permutation(result.jobs, jobs)
+  claim result.gap == gap and is_permutation(result.jobs, jobs) and result.follows.is_empty()
 
   // Jobs of equal priority stay in the order that they're given in.
   claim every later, b in result.jobs {
@@ -74,4 +89,11 @@ pub fn Plan.new(gap: Meters, jobs: [Job]) -> Plan {
   }
 
   Plan { gap, jobs: jobs.sorted_by(job => job.precedence()) }
+}
+
+pub fn Plan.add_follow(edit self, follow: Follow) {
+  require follow.can_be_scheduled(@jobs)
+  claim @follows == old @follows + [follow]
+
+  @follows.push(follow)
 }

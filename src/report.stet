@@ -4,12 +4,13 @@ import unicode
 import ./chart { Cells }
 import ./clashes { Clash }
 import ./geometry { Meters, steps_per_minute }
-import ./plan { Plan }
+import ./plan { Follow, Plan }
 import ./schedule { Booking, jobs_clash }
 
 // What the command works out from a plan. Other modules can only get one from `Outcome.of`.
 pub type Outcome {
   pub readonly gap: Meters,
+  pub readonly follows: List<Follow>,
   pub readonly planned: List<Booking>,
   pub readonly planned_clashes: List<Clash>,
   pub readonly revised: List<Booking>,
@@ -17,7 +18,7 @@ pub type Outcome {
 }
 
 pub fn Outcome.of(plan: Plan) -> Outcome {
-  claim result.gap == plan.gap
+  claim result.gap == plan.gap and result.follows == plan.follows
 
   // The plan as it was given, and all of its clashes.
   claim schedule.keeps_jobs(result.planned, plan)
@@ -27,8 +28,9 @@ pub fn Outcome.of(plan: Plan) -> Outcome {
 
   // The revised plan, and all of its clashes.
   claim schedule.keeps_jobs(result.revised, plan)
-  claim schedule.wastes_no_minute(result.revised, plan.gap)
+  claim schedule.wastes_no_minute(result.revised, plan.follows, plan.gap)
   claim schedule.only_fixed_jobs_clash(result.revised, plan.gap)
+  claim schedule.only_fixed_jobs_are_too_soon(result.revised, plan.follows)
   claim clashes.lists_exactly(result.remaining_clashes, result.revised, plan.gap)
   claim clashes.lists_once(result.remaining_clashes)
 
@@ -64,6 +66,7 @@ pub fn Outcome.of(plan: Plan) -> Outcome {
   revised = schedule.revise(plan)
   Outcome {
     gap: plan.gap,
+    follows: plan.follows,
     planned_clashes: clashes.find(planned, plan.gap),
     remaining_clashes: clashes.find(revised, plan.gap),
     planned,
@@ -74,7 +77,7 @@ pub fn Outcome.of(plan: Plan) -> Outcome {
 pub fn Outcome.tables(self) -> Text {
   [
     clash_table("Clashes as planned", @planned_clashes, @planned),
-    booking_table(@revised, @gap),
+    booking_table(@revised, @follows, @gap),
     clash_table("Clashes that remain, between fixed jobs", @remaining_clashes, @revised),
   ].join("\n")
 }
@@ -113,7 +116,7 @@ fn clash_table(title: Str, found: [Clash], bookings: [Booking]) -> Text {
   "{title}: {found.size}\n" + unicode.format_table(rows, [:left, :left, :right, :right])
 }
 
-fn booking_table(bookings: [Booking], gap: Meters) -> Text {
+fn booking_table(bookings: [Booking], follows: [Follow], gap: Meters) -> Text {
   if bookings.is_empty() { return "Revised plan: no jobs\n" }
 
   var rows: List<List<Text>> = [
@@ -127,7 +130,7 @@ fn booking_table(bookings: [Booking], gap: Meters) -> Text {
       "{booking.delay}",
       "{booking.job.start().minute + booking.delay}",
       "{booking.job.finish().minute + booking.delay}",
-      schedule.waits_for(bookings, index, gap).join(", "),
+      schedule.waits_for(bookings, index, follows, gap).join(", "),
     ])
   }
 

@@ -1,7 +1,8 @@
-// Delays each job just enough to clear the jobs above it.
+// Delays each job just enough to clear the jobs above it, and to keep behind its leaders.
 
+import ./following { too_soon }
 import ./geometry { Leg, Meters, clashing_delays, legs_clash }
-import ./plan { Job, Plan }
+import ./plan { Follow, Job, Plan }
 import ./spans { Span }
 
 // A job, moved later as a whole by `delay` minutes.
@@ -101,20 +102,22 @@ spec fn last_finish(booked: [Booking]) -> Int {
 
 // Waiting longer can bring a new clash, so the delays that work aren't one range, and a binary
 // search wouldn't find the smallest.
-fn smallest_delay(booked: [Booking], job: Job, gap: Meters) -> Int {
-  claim result >= 0 and not is_blocked(booked, job, result, gap)
-  claim every delay in 0..result { is_blocked(booked, job, delay, gap) }
+fn smallest_delay(booked: [Booking], job: Job, least: Int, gap: Meters) -> Int {
+  require least >= 0
+  claim result >= least and not is_blocked(booked, job, result, gap)
+  claim every delay in least..result { is_blocked(booked, job, delay, gap) }
 
   // There can be a clash for every pair of legs, which is too many to keep.
   claim never allocates
 
-  var delay = 0
+  var delay = least
   loop {
     decreases max(last_finish(booked) - delay, 0)
 
     tried = delay
     for at, other in booked {
-      invariant delay >= tried and every passed in 0..delay { is_blocked(booked, job, passed, gap) }
+      invariant delay >= tried
+        and every passed in least..delay { is_blocked(booked, job, passed, gap) }
 
       // A delay that stays put is clear so far, and one can only move while some job is unfinished.
       invariant if delay == tried {
@@ -130,6 +133,22 @@ fn smallest_delay(booked: [Booking], job: Job, gap: Meters) -> Int {
   }
 }
 
+// The smallest delay that keeps `job` behind the leader of this follow line.
+pub fn delay_to_follow(bookings: [Booking], job: Job, follow: Follow) -> Int {
+  leader = bookings[follow.leader]
+  following.least_delay(leader.job, leader.delay, job, follow.minutes)
+}
+
+// The smallest delay that keeps the next job to be booked behind all its leaders.
+fn delay_to_follow_all(booked: [Booking], job: Job, follows: [Follow]) -> Int {
+  var least = 0
+  for follow in follows {
+    if follow.follower == booked.size { least = max(least, delay_to_follow(booked, job, follow)) }
+  }
+
+  least
+}
+
 // There's a booking for each of the plan's jobs, in the same order. No job is lost, changed or
 // brought forward, and fixed jobs never move.
 pub spec fn keeps_jobs(bookings: [Booking], plan: Plan) -> Bool {
@@ -140,10 +159,44 @@ pub spec fn keeps_jobs(bookings: [Booking], plan: Plan) -> Bool {
   }
 }
 
-// Any shorter delay would clash with a job above.
-pub spec fn wastes_no_minute(bookings: [Booking], gap: Int) -> Bool {
+// With this delay, the job at `index` would clash with the one at `above`, or follow it too soon.
+spec fn holds_up(
+  bookings: [Booking],
+  above: Int,
+  index: Int,
+  delay: Int,
+  follows: [Follow],
+  gap: Int,
+) -> Bool {
+  other = bookings.get(above) else return false
+  booking = bookings.get(index) else return false
+  jobs_clash(other.job, other.delay, booking.job, delay, gap) or any follow in follows {
+    follow.follower == index
+      and follow.leader == above
+      and too_soon(other.job, other.delay, booking.job, delay, follow.minutes)
+  }
+}
+
+// With any shorter delay, a job would clash with one above it or follow a leader too soon.
+pub spec fn wastes_no_minute(bookings: [Booking], follows: [Follow], gap: Int) -> Bool {
   every i, booking in bookings {
-    every shorter in 0..booking.delay { is_blocked(bookings[..i], booking.job, shorter, gap) }
+    every shorter in 0..booking.delay {
+      any above in 0..i { holds_up(bookings, above, i, shorter, follows, gap) }
+    }
+  }
+}
+
+// In these bookings, the follower reaches some point too soon after its leader.
+pub spec fn is_broken(follow: Follow, bookings: [Booking]) -> Bool {
+  leader = bookings.get(follow.leader) else return false
+  follower = bookings.get(follow.follower) else return false
+  too_soon(leader.job, leader.delay, follower.job, follower.delay, follow.minutes)
+}
+
+// No crew is sent in too soon unless it couldn't be moved.
+pub spec fn only_fixed_jobs_are_too_soon(bookings: [Booking], follows: [Follow]) -> Bool {
+  every follow in follows {
+    if is_broken(follow, bookings) { bookings[follow.follower].job.priority is :fixed }
   }
 }
 
@@ -160,8 +213,9 @@ pub spec fn only_fixed_jobs_clash(bookings: [Booking], gap: Int) -> Bool {
 
 pub fn revise(plan: Plan) -> List<Booking> {
   claim keeps_jobs(result, plan)
-  claim wastes_no_minute(result, plan.gap)
+  claim wastes_no_minute(result, plan.follows, plan.gap)
   claim only_fixed_jobs_clash(result, plan.gap)
+  claim only_fixed_jobs_are_too_soon(result, plan.follows)
   claim terminates
 
   var booked = List<Booking>()
@@ -173,6 +227,7 @@ pub fn revise(plan: Plan) -> List<Booking> {
       smallest_delay(
         booked.sorted_by(other => other.job.start().minute + other.delay),
         job,
+        delay_to_follow_all(booked, job, plan.follows),
         plan.gap,
       )
     }
@@ -189,24 +244,33 @@ fn Booking.blocks(self, job: Job, delay: Int, gap: Meters) -> Bool {
   @push_back(job, delay, gap) > delay
 }
 
-// The names of the jobs above that a delayed job would clash with if it started a minute sooner.
-pub fn waits_for(bookings: [Booking], index: Size, gap: Meters) -> List<Text> {
+// The names of the jobs above that a delayed job would clash with, or follow too soon, if it
+// started a minute sooner.
+pub fn waits_for(bookings: [Booking], index: Size, follows: [Follow], gap: Meters) -> List<Text> {
   require index < bookings.size
 
   spec waiting = bookings[index]
   claim if waiting.delay > 0 {
     result
-      == bookings[..index]
-        .filter(other => jobs_clash(other.job, other.delay, waiting.job, waiting.delay - 1, gap))
-        .map(other => other.job.name)
+      == range_list(0, index)
+        .filter(above => holds_up(bookings, above, index, waiting.delay - 1, follows, gap))
+        .map(above => bookings[above].job.name)
   }
 
   // Every delay in a revised plan is explained, and no job is blamed where there's none.
-  claim if wastes_no_minute(bookings, gap) { (result.size > 0) == (waiting.delay > 0) }
+  claim if wastes_no_minute(bookings, follows, gap) { (result.size > 0) == (waiting.delay > 0) }
 
   booking = bookings[index]
   if booking.delay <= 0 { return [] }
-  bookings[..index]
-    .filter(other => other.blocks(booking.job, booking.delay - 1, gap))
-    .map(other => other.job.name)
+  too_near = follows.filter(follow => {
+    follow.follower == index and delay_to_follow(bookings, booking.job, follow) >= booking.delay
+  })
+
+  List
+    .filled_by(index, above => above)
+    .filter(above => {
+      too_near.any(follow => follow.leader == above)
+        or bookings[above].blocks(booking.job, booking.delay - 1, gap)
+    })
+    .map(above => bookings[above].job.name)
 }

@@ -1,4 +1,4 @@
-import ./model { SmallJobs, Tiny }
+import ./model { SmallFollows, SmallJobs, Tiny }
 
 fn delays(gap: Meters, jobs: [Job]) -> List<Int> {
   revise(Plan.new(gap, jobs)).map(booking => booking.delay)
@@ -47,11 +47,55 @@ test "a job waits for what's in its way a minute sooner, and not for what it pas
   ]
 
   bookings = revise(Plan.new(0, fixed + [standing(1, 0, 5)]))
-  expect bookings[4].delay == 10 and waits_for(bookings, 4, 0) == ["late", "last"]
-  expect waits_for(bookings, 1, 0).is_empty()
+  expect bookings[4].delay == 10 and waits_for(bookings, 4, [], 0) == ["late", "last"]
+  expect waits_for(bookings, 1, [], 0).is_empty()
 }
 
 test "the revised plan is the model's" (small_jobs: SmallJobs, gap: Tiny) {
   jobs = model.jobs(small_jobs)
   expect revise(Plan.new(gap, jobs)) == model.revise(jobs, gap)
+}
+
+fn plan_with(gap: Meters, jobs: [Job], follows: [Follow]) -> Plan {
+  var plan = Plan.new(gap, jobs)
+  for follow in follows { plan.add_follow(follow) }
+  plan
+}
+
+fn delays_with(jobs: [Job], follow: Follow) -> List<Int> {
+  revise(plan_with(0, jobs, [follow])).map(booking => booking.delay)
+}
+
+test "a follower keeps behind its leader as that was delayed, even if it would fit ahead" {
+  jobs = [standing(0, 20, 30), standing(1, 20, 30), standing(2, 0, 5)]
+  expect delays(0, jobs) == [0, 10, 0]
+  expect delays_with(jobs, Follow { follower: 2, leader: 1, minutes: 7 }) == [0, 10, 47]
+}
+
+test "a job that's clear as planned may clash once it's behind its leader, and then waits longer" {
+  jobs = [standing(0, 40, 60), standing(1, 0, 10), standing(2, 10, 20)]
+  expect delays_with(jobs, Follow { follower: 2, leader: 1, minutes: 20 }) == [0, 0, 20]
+  expect delays_with(jobs, Follow { follower: 2, leader: 1, minutes: 21 }) == [0, 0, 50]
+}
+
+test "a fixed job's follow line moves nobody" {
+  jobs = [standing(0, 0, 10), standing(1, 10, 20)]
+  expect delays_with(jobs, Follow { follower: 0, leader: 1, minutes: 5 }) == [0, 0]
+}
+
+test "with follow lines, the delays and what they wait for are the model's" (
+  small_jobs: SmallJobs,
+  lines: SmallFollows,
+  gap: Tiny,
+) {
+  jobs = model.jobs(small_jobs)
+  follows = model.follows(jobs, lines)
+  bookings = revise(plan_with(gap, jobs, follows))
+  expect bookings == model.revise(jobs, gap, follows)
+  for index, booking in bookings {
+    if booking.delay == 0 { continue }
+    sooner = Booking { ..booking, delay: booking.delay - 1 }
+    expect waits_for(bookings, index, follows, gap)
+      == model.in_the_way(bookings[..index], sooner, follows, gap)
+  }
 }
