@@ -20,7 +20,7 @@ data Options {
 
 Options is cli.Cli { plan as "PLAN" }
 
-const exit_clashes_remain: u8 = 1
+const exit_problems_remain: u8 = 1
 const exit_bad_input: u8 = 2
 const exit_output_lost: u8 = 3
 
@@ -49,12 +49,17 @@ fn main() -> u8 {
   // Every plan that's accepted gets scheduled.
   claim after plan_file.read(_) returned _ { Outcome.of returned _ }
 
-  // A script can trust the exit code to say whether a clash remains.
+  // A script can trust the exit code to say whether a clash or a broken follow line remains.
   claim every Outcome.of(_) returned outcome {
     if io.with_stdout failed _ {
       result == 3
     } else {
-      result == if outcome.remaining_clashes.size == 0 { 0 } else { 1 }
+      result
+        == if outcome.remaining_clashes.size == 0 and outcome.remaining_breaches.size == 0 {
+          0
+        } else {
+          1
+        }
     }
   }
 
@@ -73,5 +78,6 @@ fn main() -> u8 {
     return complain(exit_output_lost, "the output is incomplete: {e}")
   }
 
-  if outcome.remaining_clashes.is_empty() { 0 } else { exit_clashes_remain }
+  is_clear = outcome.remaining_clashes.is_empty() and outcome.remaining_breaches.is_empty()
+  if is_clear { 0 } else { exit_problems_remain }
 }

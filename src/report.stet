@@ -1,6 +1,7 @@
 // The tables and the chart that the command prints.
 
 import unicode
+import ./breaches { Breach }
 import ./chart { Cells }
 import ./clashes { Clash }
 import ./geometry { Meters, steps_per_minute }
@@ -13,8 +14,10 @@ pub type Outcome {
   pub readonly follows: List<Follow>,
   pub readonly planned: List<Booking>,
   pub readonly planned_clashes: List<Clash>,
+  pub readonly planned_breaches: List<Breach>,
   pub readonly revised: List<Booking>,
   pub readonly remaining_clashes: List<Clash>,
+  pub readonly remaining_breaches: List<Breach>,
 }
 
 pub fn Outcome.of(plan: Plan) -> Outcome {
@@ -69,17 +72,26 @@ pub fn Outcome.of(plan: Plan) -> Outcome {
     follows: plan.follows,
     planned_clashes: clashes.find(planned, plan.gap),
     remaining_clashes: clashes.find(revised, plan.gap),
+    planned_breaches: breaches.find(planned, plan.follows),
+    remaining_breaches: breaches.find(revised, plan.follows),
     planned,
     revised,
   }
 }
 
 pub fn Outcome.tables(self) -> Text {
-  [
-    clash_table("Clashes as planned", @planned_clashes, @planned),
-    booking_table(@revised, @follows, @gap),
-    clash_table("Clashes that remain, between fixed jobs", @remaining_clashes, @revised),
-  ].join("\n")
+  var tables: List<Text> = [clash_table("Clashes as planned", @planned_clashes, @planned)]
+  if not @follows.is_empty() {
+    tables.push(breach_table("Out of order as planned", @planned_breaches, @planned))
+  }
+
+  tables.push(booking_table(@revised, @follows, @gap))
+  tables.push(clash_table("Clashes that remain, between fixed jobs", @remaining_clashes, @revised))
+  if not @follows.is_empty() {
+    tables.push(breach_table("Fixed jobs that remain out of order", @remaining_breaches, @revised))
+  }
+
+  tables.join("\n")
 }
 
 // Returns the chart under a blank line and its title, or nothing if there are no jobs.
@@ -114,6 +126,22 @@ fn clash_table(title: Str, found: [Clash], bookings: [Booking]) -> Text {
   }
 
   "{title}: {found.size}\n" + unicode.format_table(rows, [:left, :left, :right, :right])
+}
+
+fn breach_table(title: Str, found: [Breach], bookings: [Booking]) -> Text {
+  if found.is_empty() { return "{title}: none\n" }
+
+  var rows: List<List<Text>> = [["Job", "Follows", "Minutes too soon", "Where"]]
+  for breach in found {
+    rows.push([
+      bookings[breach.follow.follower].job.name,
+      bookings[breach.follow.leader].job.name,
+      "{breach.minutes_too_soon}",
+      "{breach.meters.first} to {breach.meters.last + 1} m",
+    ])
+  }
+
+  "{title}: {found.size}\n" + unicode.format_table(rows, [:left, :left, :right])
 }
 
 fn booking_table(bookings: [Booking], follows: [Follow], gap: Meters) -> Text {

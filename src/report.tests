@@ -1,5 +1,5 @@
 import ./geometry { max_number }
-import ./model { Tiny }
+import ./model { SmallFollows, Tiny }
 import ./plan { Job }
 
 // Most numbers are at an end of their range, where the arithmetic is likeliest to overflow.
@@ -44,4 +44,62 @@ test "at any size, the report is printed, and its chart hides no crew and no cla
   for index in 0..bookings.size {
     expect cells.has("ABCDEF"[index]) or cells.contains("+") or cells.contains("#")
   }
+}
+
+test "broken follow lines are listed by follower and then leader, as planned and as revised" {
+  var plan = Plan.new(0, [
+    model.job("Booked", 0, 10, [(30, 0), (40, 0)]),
+    model.job("West", 1, 10, [(0, 0), (25, 0)]),
+    model.job("Marking", 2, 5, [(0, 5), (10, 5)]),
+  ])
+  plan.add_follow(Follow { follower: 2, leader: 1, minutes: 0 })
+  plan.add_follow(Follow { follower: 0, leader: 2, minutes: 20 })
+  plan.add_follow(Follow { follower: 2, leader: 0, minutes: 1 })
+  plan.add_follow(Follow { follower: 0, leader: 1, minutes: 6 })
+
+  tables = Outcome.of(plan).tables()
+  expect tables.contains("""
+
+    Out of order as planned: 3
+    Job      Follows  Minutes too soon  Where
+    Booked   West                    1  0 to 10 m
+    Marking  Booked                 41  5 to 10 m
+    Marking  West                   25  5 to 10 m
+
+    Revised plan, in minutes:
+    """)
+  expect tables.ends_with("""
+    Clashes that remain, between fixed jobs: none
+
+    Fixed jobs that remain out of order: 2
+    Job     Follows  Minutes too soon  Where
+    Booked  West                    1  0 to 10 m
+    Booked  Marking                41  5 to 10 m
+
+    """)
+}
+
+test "at any size, only fixed jobs remain out of order, and each is told how far and where" (
+  extreme_jobs: ExtremeJobs,
+  lines: SmallFollows,
+  minutes: Extreme,
+) {
+  var plan = Plan.new(0, extreme_jobs.map(job => job.job()))
+  if plan.jobs.is_empty() { return }
+  for line in lines {
+    size = plan.jobs.size
+    follow = Follow {
+      follower: line.follower % size,
+      leader: line.leader % size,
+      minutes: minutes.value(),
+    }
+
+    if follow.can_be_scheduled(plan.jobs) { plan.add_follow(follow) }
+  }
+
+  outcome = Outcome.of(plan)
+  expect outcome.remaining_breaches.all(breach => plan.jobs[breach.follow.follower].is_fixed())
+  found = outcome.planned_breaches + outcome.remaining_breaches
+  expect found.all(breach => breach.minutes_too_soon > 0 and not breach.meters.is_empty())
+  expect outcome.tables().count("crew") >= plan.jobs.size + 2 * found.size
 }
