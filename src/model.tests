@@ -90,12 +90,17 @@ pub fn jobs(small_jobs: [SmallJob]) -> List<Job> {
 }
 
 // The jobs as a user would write them. A change of speed is a pause that takes no time.
-pub fn plan_text(given: [Job], gap: Int) -> Text {
+pub fn plan_text(given: [Job], gap: Int, lines: [Follow] = []) -> Text {
+  taken = in_order(given)
   var text = "gap {gap} m\n"
   for each_job in given {
     first = each_job.legs[0]
     last = each_job.legs[each_job.legs.size - 1]
     text += "job {each_job.name}\n"
+    for line in lines.filter(line => taken[line.follower].name == each_job.name) {
+      text += "follow {taken[line.leader].name} by {line.minutes} min\n"
+    }
+
     text += if each_job.priority is :ranked(rank) { "priority {rank}\n" } else { "fixed\n" }
     text += "length {first.length} m\nstart {first.start.minute} min at {first.start.meter} m\n"
     for crew in each_job.legs {

@@ -1,8 +1,9 @@
 // Reads a plan from its text. README.md describes the format.
 
 import unicode
-import ./geometry { Leg, Length, Meters, Point, max_number }
-import ./plan { Job, Plan, Priority, Rank }
+import ./following
+import ./geometry { Leg, Length, Meters, Minute, Point, max_number }
+import ./plan { Follow, Job, Plan, Priority, Rank }
 
 // `line` is none if the mistake is in the plan as a whole.
 pub data Mistake { line: Int?, message: Text }
@@ -16,6 +17,7 @@ table Keyword | form: Str {
   start       | "start MINUTE min at METERS m"
   pause       | "pause MINUTE to MINUTE min at METERS m"
   finish      | "finish MINUTE min at METERS m"
+  follow      | "follow NAME by MINUTES min"
 }
 
 type Statement = gap(Meters) | job(Text) | detail(Detail)
@@ -26,6 +28,7 @@ type Detail =
   | start(Point)
   | pause(from: Point, to: Point)
   | finish(Point)
+  | follow(leader: Text, minutes: Minute)
 
 fn mistake(line: Int, message: Str) -> Mistake { Mistake { line, message } }
 
@@ -49,6 +52,8 @@ fn read_statement(line: Int, words: [Str]) -> Statement {
     ["finish", minute, "min", "at", meter, "m"] => :detail(:finish(read_point(line, minute, meter)))
     ["pause", from, "to", to, "min", "at", meter, "m"] =>
       :detail(:pause(read_point(line, from, meter), read_point(line, to, meter)))
+    ["follow", _, .., "by", minutes, "min"] =>
+      :detail(:follow(words[1..words.size - 3].join(" "), read_number(line, minutes, 0)))
     else => fail mistake(line, what_was_expected(words[0]))
   }
 }
@@ -59,6 +64,9 @@ fn what_was_expected(first_word: Str) -> Text {
   "\"{first_word}\" isn't one of {keywords}"
 }
 
+// Its leader may be written later, so it can't be checked until the whole plan is read.
+data FollowLine { line: Int, leader: Text, minutes: Minute }
+
 // A job whose lines are still being read.
 type Draft {
   line: Int,
@@ -67,6 +75,7 @@ type Draft {
   length: Length? = none,
   route: List<Point> = [],
   is_finished: Bool = false,
+  follows: List<FollowLine> = [],
 }
 
 fn Draft.add(edit self, line: Int, detail: Detail) {
@@ -95,6 +104,7 @@ fn Draft.add(edit self, line: Int, detail: Detail) {
       if @route.size == 1 { fail mistake(line, "the job has to last at least a minute") }
       @is_finished = true
     }
+    :follow(leader, minutes) => @follows.push(FollowLine { line, leader, minutes })
   }
 }
 
@@ -140,6 +150,29 @@ fn appearance(name: Str) -> Text {
   unicode.nfc(unicode.words(visible).join(" "))
 }
 
+// `places` has each job's place in the plan, under the appearance of its name.
+fn Draft.add_follows_to(self, edit plan: Plan, places: Map<Text, Size>) {
+  follower = places.get(appearance(@name)) else panic("every draft became a job")
+  var leaders = Set<Size>()
+  for FollowLine { line, leader: name, minutes } in @follows {
+    leader =
+      places.get(appearance(name)) else fail mistake(line, "there's no job called \"{name}\"")
+    if leader == follower { fail mistake(line, "a job can't follow itself") }
+    if leaders.has(leader) { fail mistake(line, "the job already follows \"{name}\"") }
+    if not following.share_road(plan.jobs[follower], plan.jobs[leader]) {
+      fail mistake(line, "the job shares no road with \"{name}\"")
+    }
+
+    follow = Follow { follower, leader, minutes }
+    if not follow.can_be_scheduled(plan.jobs) {
+      fail mistake(line, "the leader \"{name}\" needs the higher priority")
+    }
+
+    leaders.add(leader)
+    plan.add_follow(follow)
+  }
+}
+
 pub fn read(text: Str) -> Plan {
   var gap: Meters? = none
   var drafts = List<Draft>(), names = Set<Text>()
@@ -182,5 +215,9 @@ pub fn read(text: Str) -> Plan {
 
   meters = gap
     else fail Mistake { line: none, message: "the plan needs a line such as \"gap 50 m\"" }
-  Plan.new(meters, drafts.map(draft => draft.job()))
+  var plan = Plan.new(meters, drafts.map(draft => draft.job()))
+  var places = Map<Text, Size>()
+  for place, job in plan.jobs { places[appearance(job.name)] = place }
+  for draft in drafts { draft.add_follows_to(edit plan, places) }
+  plan
 }

@@ -56,7 +56,7 @@ test "a line that can't be read is refused" {
   expect complaint("120 m", "120 yd") == `6: expected "length METERS m"`
   expect complaint("Paving  lot #2", "") == `4: expected "job NAME"`
   expect complaint("pause", "paws")
-    == `8: "paws" isn't one of gap, job, fixed, priority, length, start, pause, finish`
+    == `8: "paws" isn't one of gap, job, fixed, priority, length, start, pause, finish, follow`
   expect complaint("120", "0") == `6: "0" isn't a whole number from 1 to 1000000000`
   expect complaint("priority 2", "priority 0") == `5: "0" isn't a whole number from 1 to 1000000000`
   expect complaint("900", "1000000000") == "nothing"
@@ -264,4 +264,82 @@ test "two names are accepted just if both can be seen, and they look different" 
       expect is_accepted == (seen[0] != seen[1] and not seen.has(""))
     }
   }
+}
+
+test "a follow line may be anywhere among its job's lines, and name an earlier or a later job" {
+  at = each(1..12)
+  (name, follower, leader) = if at < 6 { ("Drainage", 0, 1) } else { ("Gas", 1, 0) }
+  minutes = each(0, 1_000_000_000)
+  var lines = copy two_jobs
+  lines.insert(at + 1, "follow {name} by {minutes} min")
+  expect read(lines.join("\n")).follows == [Follow { follower, leader, minutes }]
+}
+
+// The mistake in `two_jobs` once `lines` are added to its last job, from line 13 on.
+fn mistake_in(lines: Str) -> Mistake? { mistake_with(11, "{two_jobs[11]}\n{lines}") }
+
+test "a follow line that can't be read is refused" {
+  line = each(
+    "follow",
+    "follow Gas",
+    "follow by 5 min",
+    "follow Gas 5 min",
+    "follow Gas by min",
+    "follow Gas by 5",
+    "follow Gas by 5 h",
+    "follow Gas by 5 min # cure",
+  )
+  expect mistake_in(line) == mistake(13, `expected "follow NAME by MINUTES min"`)
+
+  word = each("-1", "+5", "1.5", "1000000001")
+  expect mistake_in("follow Gas by {word} min")
+    == mistake(13, "\"{word}\" isn't a whole number from 0 to 1000000000")
+  expect mistake_with(0, "gap 5 m\nfollow Gas by 5 min") == mistake(2, `expected "job NAME" first`)
+}
+
+test "a leader's name is matched by how it looks, and may hold any words" {
+  text = two_jobs.join("\n").replace("job Gas", "job Caf\u{e9} by 5 min")
+  expect read("{text}\nfollow Cafe\u{301}\u{a0}by\u{200b}  5 min by 7 min").follows
+    == [Follow { follower: 1, leader: 0, minutes: 7 }]
+
+  name = each("gas", "Gas main", "\u{200b}")
+  expect mistake_in("follow {name} by 5 min") == mistake(13, "there's no job called \"{name}\"")
+}
+
+test "a job can't follow itself, or the same leader twice" {
+  expect mistake_in("follow Drainage by 5 min") == mistake(13, "a job can't follow itself")
+  expect mistake_with(2, "fixed\nfollow Gas by 5 min") == mistake(4, "a job can't follow itself")
+
+  name = each("Gas", "Gas\u{a0}")
+  expect mistake_in("follow Gas by 5 min\nfollow {name} by 6 min")
+    == mistake(14, "the job already follows \"{name}\"")
+}
+
+// A job of five lines that stands on the 10 m from `meter`.
+fn standing(name: Str, priority: Str, meter: Int) -> Text {
+  "job {name}\n{priority}\nlength 10 m\nstart 0 min at {meter} m\nfinish 1 min at {meter} m\n"
+}
+
+test "a job has to share road with its leader, and touching isn't enough" {
+  priority = each("fixed", "priority 2")
+  for meter in [1490, 1580] {
+    expect mistake_in(standing("Signs", priority, meter) + "follow Gas by 0 min")
+      == mistake(18, `the job shares no road with "Gas"`)
+  }
+
+  for meter in [1491, 1579] {
+    expect mistake_in(standing("Signs", priority, meter) + "follow Gas by 0 min") is none
+  }
+}
+
+test "a job that isn't fixed can only follow one that's taken before it" {
+  priorities = ["fixed", "priority 1", "priority 2"]
+  (own, leaders) = (each(0..3), each(0..3))
+  follower = standing("F", priorities[own], 0) + "follow L by 0 min\n"
+  leader = standing("L", priorities[leaders], 0)
+  refusal = `the leader "L" needs the higher priority`
+  expect mistake_in(follower + leader)
+    == if own == 0 or leaders < own { none } else { some(mistake(18, refusal)) }
+  expect mistake_in(leader + follower)
+    == if own == 0 or leaders <= own { none } else { some(mistake(23, refusal)) }
 }
