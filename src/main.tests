@@ -2,7 +2,8 @@
 import unicode
 import server/scenarios { CommandResult, run_command, start_command }
 import ./clashes { Clash }
-import ./model { SmallJobs, Tiny }
+import ./model { SmallFollows, SmallJobs, Tiny }
+import ./plan { Follow, Job }
 import ./schedule { Booking }
 
 const mill_road: Str = embed "../examples/mill-road.plan"
@@ -176,7 +177,32 @@ fn expected_clashes(title: Str, found: [Clash], bookings: [Booking]) -> Text {
   "{title}: {found.size}\n" + unicode.format_table(rows, [:left, :left, :right, :right])
 }
 
-fn expected_bookings(bookings: [Booking], gap: Int) -> Text {
+// The rows for the follow lines that are broken.
+fn broken_lines(bookings: [Booking], follows: [Follow]) -> List<List<Text>> {
+  var rows = List<List<Text>>()
+  for follower, behind in bookings {
+    for leader, ahead in bookings {
+      line = follows.first_where(each => each.follower == follower and each.leader == leader)
+        else continue
+      (low, high) = model.place_too_soon(ahead, behind, line.minutes) else continue
+      minutes = model.minutes_too_soon(ahead, behind, line.minutes)
+      rows.push([behind.job.name, ahead.job.name, "{minutes}", "{low} to {high} m"])
+    }
+  }
+
+  rows
+}
+
+fn expected_order(title: Str, bookings: [Booking], follows: [Follow]) -> Text? {
+  if follows.is_empty() { return none }
+  var rows = broken_lines(bookings, follows)
+  if rows.is_empty() { return "{title}: none\n" }
+
+  rows.insert(0, ["Job", "Follows", "Minutes too soon", "Where"])
+  "{title}: {rows.size - 1}\n" + unicode.format_table(rows, [:left, :left, :right])
+}
+
+fn expected_bookings(bookings: [Booking], follows: [Follow], gap: Int) -> Text {
   if bookings.is_empty() { return "Revised plan: no jobs\n" }
 
   var rows: List<List<Text>> = [
@@ -185,9 +211,8 @@ fn expected_bookings(bookings: [Booking], gap: Int) -> Text {
   for index, booking in bookings {
     Booking { job, delay } = booking
     minutes = job.legs.flat_map(leg => [leg.start.minute + delay, leg.end.minute + delay])
-    in_the_way = bookings[..index].filter(other => {
-      delay > 0 and model.clash_steps(other.job, other.delay, job, delay - 1, gap).size > 0
-    })
+    in_the_way =
+      model.in_the_way(bookings[..index], Booking { job, delay: delay - 1 }, follows, gap)
 
     rows.push([
       "ABCDEF"[index..index + 1],
@@ -196,7 +221,7 @@ fn expected_bookings(bookings: [Booking], gap: Int) -> Text {
       "{delay}",
       "{minutes[0]}",
       "{minutes[minutes.size - 1]}",
-      in_the_way.map(other => other.job.name).join(", "),
+      if delay > 0 { in_the_way.join(", ") } else { "" },
     ])
   }
 
@@ -205,22 +230,21 @@ fn expected_bookings(bookings: [Booking], gap: Int) -> Text {
 }
 
 // chart.tests checks how a chart is drawn, so this only checks what it's drawn from.
-test "the whole report and the exit code are the model's" (
-  small_jobs: SmallJobs,
-  gap: Tiny,
-  as_planned: Bool,
-) with scenarios {
-  jobs = model.jobs(small_jobs)
-  revised = model.revise(jobs, gap)
+fn expect_the_models_report(jobs: [Job], follows: [Follow], gap: Int, as_planned: Bool) {
+  revised = model.revise(jobs, gap, follows)
   planned = revised.map(booking => Booking { job: booking.job, delay: 0 })
   planned_clashes = model.all_clashes(planned, gap)
   remaining = model.all_clashes(revised, gap)
 
   var expected = [
-    expected_clashes("Clashes as planned", planned_clashes, planned),
-    expected_bookings(revised, gap),
+    some(expected_clashes("Clashes as planned", planned_clashes, planned)),
+    expected_order("Out of order as planned", planned, follows),
+    expected_bookings(revised, follows, gap),
     expected_clashes("Clashes that remain, between fixed jobs", remaining, revised),
-  ].join("\n")
+    expected_order("Fixed jobs that remain out of order", revised, follows),
+  ]
+    .filter_map(text => text)
+    .join("\n")
   if as_planned {
     if chart.draw(planned, planned_clashes, 20, 12) is some(text) {
       expected += "\nChart as planned:\n{text}"
@@ -229,9 +253,28 @@ test "the whole report and the exit code are the model's" (
     expected += "\nRevised chart:\n{text}"
   }
 
+  is_clear = remaining.is_empty() and broken_lines(revised, follows).is_empty()
   with_tool(() => {
     options = "--width 20 --height 12" + if as_planned { " --as-planned" } else { "" }
-    expect run_command(options, input: model.plan_text(jobs, gap))
-      == CommandResult { exit_code: if remaining.is_empty() { 0 } else { 1 }, stdout: expected }
+    expect run_command(options, input: model.plan_text(jobs, gap, follows))
+      == CommandResult { exit_code: if is_clear { 0 } else { 1 }, stdout: expected }
   })
+}
+
+test "the whole report and the exit code are the model's" (
+  small_jobs: SmallJobs,
+  gap: Tiny,
+  as_planned: Bool,
+) with scenarios {
+  expect_the_models_report(model.jobs(small_jobs), [], gap, as_planned)
+}
+
+test "with follow lines, the whole report and the exit code are the model's" (
+  small_jobs: SmallJobs,
+  lines: SmallFollows,
+  gap: Tiny,
+  as_planned: Bool,
+) with scenarios {
+  jobs = model.jobs(small_jobs)
+  expect_the_models_report(jobs, model.follows(jobs, lines), gap, as_planned)
 }
