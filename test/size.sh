@@ -98,3 +98,38 @@ awk 'BEGIN {
   print "finish 2000 min at 0 m"
 }' | run_in_time "rare and often"
 expect_line ' Often +2 +1998003 +1998003 +2000003 +Rare$'
+
+# Fifty crews do 100 m a day for a year, each following the last, or all those before it. A crew is
+# on some points from 220 minutes before a night until it ends, so the next has to be 1,220 minutes
+# later, and 600 more for curing.
+for leaders in 1 49; do
+  awk -v leaders="$leaders" 'BEGIN {
+    print "gap 0 m"
+    for (n = 1; n <= 50; n++) {
+      printf "job J%d\npriority %d\nlength 50 m\nstart 0 min at 0 m\n", n, n
+      for (day = 1; day <= 365; day++) {
+        printf "pause %d to %d min at %d m\n", day * 1440 - 1000, day * 1440, day * 100
+      }
+      printf "finish %d min at 36600 m\n", 366 * 1440 - 1000
+      for (k = 1; k <= leaders && k < n; k++) printf "follow J%d by 600 min\n", n - k
+    }
+  }' | run_in_time "following $leaders"
+  expect_count $((leaders == 1 ? 49 : 1225)) '^J[0-9]+ +J[0-9]+ +1820  0 to 36650 m$'
+  expect_line ' J50 +50 +89180 +89180 +615220 +J49$'
+  expect_line '^Fixed jobs that remain out of order: none$'
+done
+
+# Two crews go back and forth, a meter further each way each time, so each of their 100,000 legs
+# shares road with all of the other's. The second starts in the middle, which the first last leaves
+# half a minute before it finishes.
+awk 'BEGIN {
+  print "gap 0 m"
+  for (n = 1; n <= 2; n++) {
+    printf "job J%d\npriority %d\nlength 1 m\nstart 0 min at 100000 m\n", n, n
+    for (t = 1; t < 100000; t++) printf "pause %d to %d min at %d m\n", t, t, 100000 + (t % 2 ? t : -t)
+    print "finish 100000 min at 0 m"
+  }
+  print "follow J1 by 7 min"
+}' | run_in_time "back and forth"
+expect_line '^J2 +J1 +100007  0 to 200000 m$'
+expect_line ' J2 +2 +100007 +100007 +200007 +J1$'
