@@ -3,12 +3,18 @@
 // Meter n is the road from mark n to mark n + 1. A crew's shape has its corners on the marks, so
 // within one meter each of its edges is a straight line.
 
-import ./geometry { Instant, Leg, is_under_way, scaled_position }
+part proofs/outline
+
+import ./geometry { Instant, Leg, Point, is_under_way, max_number, scaled_position }
 import ./plan { Job }
 import ./spans { Span }
 
 // The point `units / per_meter`, in meters. Both numbers may be of any size.
 pub spec data Spot { units: Int, per_meter: Int }
+
+pub spec fn is_in_meter(spot: Spot, meter: Int) -> Bool {
+  spot.per_meter > 0 and meter * spot.per_meter <= spot.units < (meter + 1) * spot.per_meter
+}
 
 // The crew, with no delay, has one end on each side of the spot.
 pub spec fn is_on(leg: Leg, spot: Spot, now: Instant) -> Bool {
@@ -25,8 +31,49 @@ pub type Side = arrival | departure
 // In `meters`, the crew reaches or leaves the point x at minute `(base + slope * x) / scale`.
 pub data Edge { meters: Span, base: Int, slope: Int, scale: Int }
 
+// How long `now` is after the edge passes the spot, multiplied by all three denominators.
+pub spec fn time_past(edge: Edge, spot: Spot, now: Instant) -> Int {
+  now.ticks * edge.scale * spot.per_meter
+    - (edge.base * spot.per_meter + edge.slope * spot.units) * now.per_minute
+}
+
+// `now` isn't before an arrival, or after a departure.
+pub spec fn is_within(edge: Edge, side: Side, spot: Spot, now: Instant) -> Bool {
+  if side is :arrival { time_past(edge, spot, now) >= 0 } else { time_past(edge, spot, now) <= 0 }
+}
+
+// Even the fastest crew moves only half a meter in this fraction of a minute.
+pub const nudges = 2 * max_number
+
+// A moment after an arrival, or before a departure. The finer the spot, the shorter the moment.
+pub spec fn just_within(edge: Edge, side: Side, spot: Spot) -> Instant {
+  nudge = if side is :arrival { 1 } else { -1 }
+  Instant {
+    ticks: nudges * (edge.base * spot.per_meter + edge.slope * spot.units) + nudge,
+    per_minute: nudges * edge.scale * spot.per_meter,
+  }
+}
+
+// In this meter, the crew is never beyond the edge, and it comes right up to it.
+pub spec fn traces(edge: Edge, legs: [Leg], side: Side, meter: Int) -> Bool {
+  opaque
+
+  every spot: Spot {
+    if is_in_meter(spot, meter) {
+      (every leg in legs {
+        every now: Instant {
+          if is_on(leg, spot, now) { is_within(edge, side, spot, now) }
+        }
+      })
+        and if spot.units > meter * spot.per_meter {
+          any leg in legs { is_on(leg, spot, just_within(edge, side, spot)) }
+        }
+    }
+  }
+}
+
 // The meters that the crew is on at some time in this leg.
-fn meters_of(leg: Leg) -> Span {
+pub fn meters_of(leg: Leg) -> Span {
   Span {
     first: min(leg.start.meter, leg.end.meter),
     last: max(leg.start.meter, leg.end.meter) + leg.length - 1,
@@ -63,19 +110,27 @@ fn edge_of(leg: Leg, side: Side, meter: Int) -> Edge {
 // One side of a job's shape, with no delay. For departures, `legs` runs backward in time, so on
 // either side it's the first leg on a meter that counts.
 pub type Outline {
-  side: Side,
-  legs: List<Leg>,
+  pub readonly side: Side,
+  pub readonly legs: List<Leg>,
   covered: List<Span>,  // For each leg, the meters of that leg and all those before it.
 }
+  claim @covered.size == @legs.size > 0
+  claim are_in_turn(@legs, @side) and are_covered(@legs, @covered)
 
 pub fn Outline.of(job: Job, side: Side) -> Outline {
+  claim result.side == side and is_permutation(result.legs, job.legs)
+
+  proof plan.legs_are_in_order(job.legs)
   legs = match side {
     :arrival => copy job.legs
     :departure => job.legs.reversed()
   }
 
   var covered = List<Span>()
-  for leg in legs {
+  for at, leg in legs {
+    invariant covered.size == at and are_covered(legs, covered)
+
+    prove if at > 0 { share_a_corner(legs[at - 1], leg) }
     covered.push(meters_of(leg).hull(covered.last() else meters_of(leg)))
   }
 
@@ -83,13 +138,24 @@ pub fn Outline.of(job: Job, side: Side) -> Outline {
 }
 
 // The meters that the crew is ever on.
-pub fn Outline.meters(self) -> Span { @covered[@covered.size - 1] }
+pub fn Outline.meters(self) -> Span {
+  claim every meter: Int {
+    result.has(meter) == any leg in @legs { meters_of(leg).has(meter) }
+  }
+
+  @covered[@covered.size - 1]
+}
 
 // Returns the outline from `meter` up to its next corner.
 pub fn Outline.edge_from(self, meter: Int) -> Edge {
   require @meters().has(meter)
+  claim result.scale > 0 and result.meters.first == meter <= result.meters.last
+  claim every later in meter..=result.meters.last { traces(result, @legs, @side, later) }
 
   at = @covered.partition_point(meters => not meters.has(meter))
+  prove at < @legs.size and @covered[at].has(meter)
+  prove if at > 0 { not @covered[at - 1].has(meter) }
+  prove meters_of(@legs[at]).has(meter)
   edge = edge_of(@legs[at], @side, meter)
 
   // Further up the road, an earlier leg may hide this one.
@@ -99,5 +165,12 @@ pub fn Outline.edge_from(self, meter: Int) -> Edge {
     edge.meters.last
   }
 
-  Edge { ..edge, meters: Span { first: meter, last } }
+  visible = Edge { ..edge, meters: Span { first: meter, last } }
+  prove every later in meter..=last { traces(visible, @legs, @side, later) } by {
+    prove lies_along(visible, @legs[at], @side, later)
+    prove if at > 0 { not @covered[at - 1].has(later) }
+    first_leg_traces(visible, @legs, @side, at, later)
+  }
+
+  visible
 }
