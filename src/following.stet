@@ -1,7 +1,9 @@
 // Whether one job keeps far enough behind another, at every point of the road that they share.
 
+part proofs/following
+
 import ./geometry { Instant, Minute }
-import ./outline { Edge, Outline, Spot, is_on }
+import ./outline { Edge, Outline, Spot, is_in_meter, is_on }
 import ./plan { Job }
 import ./spans { Span }
 
@@ -42,6 +44,21 @@ pub spec fn too_soon(leader: Job, leader_delay: Int, job: Job, delay: Int, minut
   any spot: Spot { too_soon_at(spot, leader, leader_delay, job, delay, minutes) }
 }
 
+pub spec fn too_soon_in(
+  meter: Int,
+  leader: Job,
+  leader_delay: Int,
+  job: Job,
+  delay: Int,
+  minutes: Int,
+) -> Bool {
+  opaque
+
+  any spot: Spot {
+    is_in_meter(spot, meter) and too_soon_at(spot, leader, leader_delay, job, delay, minutes)
+  }
+}
+
 // To keep behind its leader at the point x of `meters`, a job needs a delay of
 // `(base + slope * x) / scale` minutes.
 data Need { meters: Span, base: i128, slope: i128, scale: i128 }
@@ -61,10 +78,25 @@ fn Need.between(departure: Edge, arrival: Edge, wait: Int) -> Need {
 
 // The meters in which this delay isn't enough. In each, the need is greatest at one of its ends.
 fn Need.unmet_by(self, delay: Int) -> Span {
+  claim every meter: Int { result.has(meter) == is_unmet(self, meter, delay) }
+
   @meters.where_positive(@base + max(@slope, 0) - @scale * delay, @slope)
 }
 
 fn Need.least_delay(self) -> Int {
+  require @scale > 0 and not @meters.is_empty()
+  claim every delay: Int {
+    every meter: Int {
+      if is_unmet(self, meter, delay) { delay < result }
+    }
+  }
+
+  claim every delay: Int {
+    if delay < result {
+      is_unmet(self, @meters.first, delay) or is_unmet(self, @meters.last, delay)
+    }
+  }
+
   worst = if @slope > 0 { @meters.last + 1 } else { @meters.first }
   Int((@base + @slope * worst + @scale - 1).floor_div(@scale))
 }
@@ -72,15 +104,52 @@ fn Need.least_delay(self) -> Int {
 // Walks up the road that both crews are on, from each corner of either outline to the next. Trying
 // every pair of legs would take too long for a crew that goes back and forth.
 fn needs(leader: Job, leader_delay: Int, job: Job, minutes: Minute) -> List<Need> {
+  claim every need in result { need.scale > 0 and not need.meters.is_empty() }
+  claim every delay: Int {
+    every meter: Int {
+      too_soon_in(meter, leader, leader_delay, job, delay, minutes)
+        == any need in result { is_unmet(need, meter, delay) }
+    }
+  }
+
   departures = Outline.of(leader, :departure)
   arrivals = Outline.of(job, :arrival)
   shared = departures.meters().intersection(arrivals.meters())
-  var found = List<Need>(), meter = shared.first
-  while meter <= shared.last {
-    need =
-      Need.between(departures.edge_from(meter), arrivals.edge_from(meter), leader_delay + minutes)
+  prove every meter: Int {
+    every delay: Int {
+      if too_soon_in(meter, leader, leader_delay, job, delay, minutes) { shared.has(meter) }
+    }
+  } by {
+    both_are_on(meter, leader, leader_delay, job, delay, minutes)
+  }
+
+  var found = List<Need>(), next = shared.first
+  while next <= shared.last {
+    decreases shared.last + 1 - next
+    invariant next >= shared.first
+    invariant every delay: Int {
+      every meter: Int {
+        (meter < next and too_soon_in(meter, leader, leader_delay, job, delay, minutes))
+          == any need in found { is_unmet(need, meter, delay) }
+      }
+    }
+
+    departure = departures.edge_from(next)
+    arrival = arrivals.edge_from(next)
+    need = Need.between(departure, arrival, leader_delay + minutes)
+    prove every meter in next..=need.meters.last {
+      every delay: Int {
+        too_soon_in(meter, leader, leader_delay, job, delay, minutes)
+          == is_unmet(need, meter, delay)
+      }
+    } by {
+      outline.order_is_ignored(departure, departures.legs, leader.legs, :departure, meter)
+      outline.order_is_ignored(arrival, arrivals.legs, job.legs, :arrival, meter)
+      edges_decide(need, departure, arrival, meter, leader, leader_delay, job, delay, minutes)
+    }
+
     found.push(need)
-    meter = need.meters.last + 1
+    next = need.meters.last + 1
   }
 
   found
@@ -99,8 +168,24 @@ pub fn least_delay(leader: Job, leader_delay: Int, job: Job, minutes: Minute) ->
     }
   }
 
+  proof some_meter_decides(leader, leader_delay, job, minutes)
+  all = needs(leader, leader_delay, job, minutes)
   var least = 0
-  for need in needs(leader, leader_delay, job, minutes) { least = max(least, need.least_delay()) }
+  for at, need in all {
+    invariant least >= 0
+    invariant every delay: Int {
+      every meter: Int {
+        every done in all[..at] {
+          if is_unmet(done, meter, delay) { delay < least }
+        }
+      }
+    }
+
+    invariant every delay in 0..least { too_soon(leader, leader_delay, job, delay, minutes) }
+
+    least = max(least, need.least_delay())
+  }
+
   least
 }
 
@@ -112,8 +197,30 @@ pub fn meters_too_soon(
   delay: Int,
   minutes: Minute,
 ) -> Span? {
+  claim (result is not none) == too_soon(leader, leader_delay, job, delay, minutes)
+  claim if result is some(meters) {
+    too_soon_in(meters.first, leader, leader_delay, job, delay, minutes)
+      and too_soon_in(meters.last, leader, leader_delay, job, delay, minutes)
+      and every meter: Int {
+        if too_soon_in(meter, leader, leader_delay, job, delay, minutes) { meters.has(meter) }
+      }
+  }
+
+  proof some_meter_decides(leader, leader_delay, job, minutes)
+  all = needs(leader, leader_delay, job, minutes)
   var found: Span? = none
-  for need in needs(leader, leader_delay, job, minutes) {
+  for at, need in all {
+    invariant every meter: Int {
+      every done in all[..at] {
+        if is_unmet(done, meter, delay) { found is some(meters) and meters.has(meter) }
+      }
+    }
+
+    invariant if found is some(meters) {
+      too_soon_in(meters.first, leader, leader_delay, job, delay, minutes)
+        and too_soon_in(meters.last, leader, leader_delay, job, delay, minutes)
+    }
+
     unmet = need.unmet_by(delay)
     if not unmet.is_empty() { found = unmet.hull(found else unmet) }
   }

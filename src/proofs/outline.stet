@@ -217,3 +217,8 @@ proof fn first_leg_traces(edge: Edge, legs: [Leg], side: Side, at: Int, meter: I
     edge_is_reached(edge, legs[at], side, meter, spot)
   }
 }
+
+pub proof fn order_is_ignored(edge: Edge, legs: [Leg], others: [Leg], side: Side, meter: Int) {
+  require traces(edge, legs, side, meter), is_permutation(legs, others)
+  claim traces(edge, others, side, meter)
+}
