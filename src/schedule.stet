@@ -1,5 +1,7 @@
 // Delays each job just enough to clear the jobs above it, and to keep behind its leaders.
 
+part proofs/schedule
+
 import ./following { too_soon }
 import ./geometry { Leg, Meters, clashing_delays, legs_clash }
 import ./plan { Follow, Job, Plan }
@@ -139,10 +141,38 @@ pub fn delay_to_follow(bookings: [Booking], job: Job, follow: Follow) -> Int {
   following.least_delay(leader.job, leader.delay, job, follow.minutes)
 }
 
+// With this delay, the next job to be booked would follow one of its leaders too soon.
+spec fn follows_too_soon(booked: [Booking], job: Job, delay: Int, follows: [Follow]) -> Bool {
+  any follow in follows {
+    follow.follower == booked.size
+      and follow.leader < booked.size
+      and too_soon(
+        booked[follow.leader].job,
+        booked[follow.leader].delay,
+        job,
+        delay,
+        follow.minutes,
+      )
+  }
+}
+
 // The smallest delay that keeps the next job to be booked behind all its leaders.
 fn delay_to_follow_all(booked: [Booking], job: Job, follows: [Follow]) -> Int {
+  claim result >= 0
+  claim every delay: Int {
+    if delay >= 0 {
+      follows_too_soon(booked, job, delay, follows) == (delay < result)
+    }
+  }
+
   var least = 0
-  for follow in follows {
+  for at, follow in follows {
+    invariant least >= 0 and every delay: Int {
+      if delay >= 0 {
+        follows_too_soon(booked, job, delay, follows[..at]) == (delay < least)
+      }
+    }
+
     if follow.follower == booked.size { least = max(least, delay_to_follow(booked, job, follow)) }
   }
 
@@ -219,7 +249,11 @@ pub fn revise(plan: Plan) -> List<Booking> {
   claim terminates
 
   var booked = List<Booking>()
-  for job in plan.jobs {
+  for at, job in plan.jobs {
+    invariant booked.size == at and every i, booking in booked { booking.job == plan.jobs[i] }
+    invariant wastes_no_minute(booked, plan.follows, plan.gap)
+    invariant only_fixed_jobs_are_too_soon(booked, plan.follows)
+
     delay = if job.is_fixed() {
       0
     } else {
@@ -232,6 +266,8 @@ pub fn revise(plan: Plan) -> List<Booking> {
       )
     }
 
+    proof waiting_is_needed(booked, Booking { job, delay }, plan.follows, plan.gap)
+    proof order_is_kept(booked, Booking { job, delay }, plan)
     booked.push(Booking { job, delay })
   }
 
@@ -242,6 +278,27 @@ fn Booking.blocks(self, job: Job, delay: Int, gap: Meters) -> Bool {
   claim result == jobs_clash(@job, @delay, job, delay, gap)
 
   @push_back(job, delay, gap) > delay
+}
+
+// Whether the job at `above` keeps the one at `index` from starting a minute sooner.
+fn is_in_the_way(
+  bookings: [Booking],
+  above: Size,
+  index: Size,
+  follows: [Follow],
+  gap: Meters,
+) -> Bool {
+  require above < index < bookings.size, bookings[index].delay > 0
+  claim result == holds_up(bookings, above, index, bookings[index].delay - 1, follows, gap)
+
+  Booking { job, delay } = bookings[index]
+  if bookings[above].blocks(job, delay - 1, gap) { return true }
+  for follow in follows {
+    is_this_pair = follow.follower == index and follow.leader == above
+    if is_this_pair and delay_to_follow(bookings, job, follow) >= delay { return true }
+  }
+
+  false
 }
 
 // The names of the jobs above that a delayed job would clash with, or follow too soon, if it
@@ -260,17 +317,19 @@ pub fn waits_for(bookings: [Booking], index: Size, follows: [Follow], gap: Meter
   // Every delay in a revised plan is explained, and no job is blamed where there's none.
   claim if wastes_no_minute(bookings, follows, gap) { (result.size > 0) == (waiting.delay > 0) }
 
-  booking = bookings[index]
-  if booking.delay <= 0 { return [] }
-  too_near = follows.filter(follow => {
-    follow.follower == index and delay_to_follow(bookings, booking.job, follow) >= booking.delay
-  })
+  if bookings[index].delay <= 0 { return [] }
+  own = follows.filter(follow => follow.follower == index)
+  var names = List<Text>()
+  for above in 0..index {
+    invariant names
+      == range_list(0, above)
+        .filter(done => holds_up(bookings, done, index, waiting.delay - 1, follows, gap))
+        .map(done => bookings[done].job.name)
 
-  List
-    .filled_by(index, above => above)
-    .filter(above => {
-      too_near.any(follow => follow.leader == above)
-        or bookings[above].blocks(booking.job, booking.delay - 1, gap)
-    })
-    .map(above => bookings[above].job.name)
+    prove holds_up(bookings, above, index, waiting.delay - 1, own, gap)
+      == holds_up(bookings, above, index, waiting.delay - 1, follows, gap)
+    if is_in_the_way(bookings, above, index, own, gap) { names.push(bookings[above].job.name) }
+  }
+
+  names
 }
