@@ -2,7 +2,7 @@
 
 part proofs/following
 
-import ./geometry { Instant, Minute }
+import ./geometry { Instant, Leg, Minute }
 import ./outline { Edge, Outline, Spot, is_in_meter, is_on }
 import ./plan { Job }
 import ./spans { Span }
@@ -155,8 +155,20 @@ fn needs(leader: Job, leader_delay: Int, job: Job, minutes: Minute) -> List<Need
   found
 }
 
+pub spec fn is_ever_on(job: Job, spot: Spot) -> Bool {
+  any leg in job.legs {
+    any now: Instant { is_on(leg, spot, now) }
+  }
+}
+
 pub fn share_road(a: Job, b: Job) -> Bool {
-  not Outline.of(a, :arrival).meters().intersection(Outline.of(b, :arrival).meters()).is_empty()
+  claim result == any spot: Spot { is_ever_on(a, spot) and is_ever_on(b, spot) } by {
+    sharing_needs_a_meter(a, b)
+  }
+
+  shared = Outline.of(a, :arrival).meters().intersection(Outline.of(b, :arrival).meters())
+  prove if not shared.is_empty() { works_in(a, shared.first) and works_in(b, shared.first) }
+  not shared.is_empty()
 }
 
 // The smallest delay that keeps `job` the given minutes behind `leader`. Any longer one does too.
@@ -166,6 +178,13 @@ pub fn least_delay(leader: Job, leader_delay: Int, job: Job, minutes: Minute) ->
     if delay >= 0 {
       too_soon(leader, leader_delay, job, delay, minutes) == (delay < result)
     }
+  }
+
+  // Whatever the routes, it isn't sent to do all its work before its leader's has had time to cure.
+  claim if any spot: Spot { is_ever_on(leader, spot) and is_ever_on(job, spot) } {
+    job.finish().minute + result > leader.start().minute + leader_delay + minutes
+  } by {
+    working_first_is_too_soon(leader, leader_delay, job, result, minutes)
   }
 
   proof some_meter_decides(leader, leader_delay, job, minutes)

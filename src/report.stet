@@ -65,6 +65,18 @@ pub fn Outcome.of(plan: Plan) -> Outcome {
     clashes.pair_is_listed(result.remaining_clashes, result.revised, plan.gap, upper, lower)
   }
 
+  // The follow lines that are broken, as planned and as revised.
+  claim breaches.lists_exactly(result.planned_breaches, result.planned, plan.follows)
+  claim breaches.lists_exactly(result.remaining_breaches, result.revised, plan.follows)
+
+  // No crew is sent in too soon, unless its job is fixed and there's a warning.
+  claim every follow in plan.follows {
+    if schedule.is_broken(follow, result.revised) {
+      plan.jobs[follow.follower].priority is :fixed
+        and any breach in result.remaining_breaches { breach.follow == follow }
+    }
+  }
+
   planned = schedule.as_planned(plan)
   revised = schedule.revise(plan)
   Outcome {

@@ -244,3 +244,102 @@ proof fn some_meter_decides(leader: Job, leader_delay: Int, job: Job, minutes: I
     both_are_on(below, leader, leader_delay, job, delay, minutes)
   }
 }
+
+spec fn works_in(job: Job, meter: Int) -> Bool {
+  any leg in job.legs {
+    outline.meters_of(leg).first <= meter <= outline.meters_of(leg).last
+  }
+}
+
+proof fn middle_is_in_job(job: Job, meter: Int) {
+  require works_in(job, meter)
+  claim is_ever_on(job, Spot { units: 2 * meter + 1, per_meter: 2 })
+
+  prove every leg in job.legs {
+    if outline.meters_of(leg).first <= meter <= outline.meters_of(leg).last {
+      any now: Instant { is_on(leg, Spot { units: 2 * meter + 1, per_meter: 2 }, now) }
+    }
+  } by {
+    outline.middle_is_reached(leg, meter)
+  }
+}
+
+proof fn sharing_needs_a_meter(a: Job, b: Job) {
+  claim every meter: Int {
+    if works_in(a, meter) and works_in(b, meter) {
+      any spot: Spot { is_ever_on(a, spot) and is_ever_on(b, spot) }
+    }
+  } by {
+    middle_is_in_job(a, meter)
+    middle_is_in_job(b, meter)
+  }
+
+  claim every spot: Spot {
+    if is_ever_on(a, spot) and is_ever_on(b, spot) {
+      any meter: Int { works_in(a, meter) and works_in(b, meter) }
+    }
+  } by {
+    below = spot.units.floor_div(spot.per_meter)
+    spot_is_in_job(a, spot, below)
+    spot_is_in_job(b, spot, below)
+    prove works_in(a, below) and works_in(b, below)
+  }
+}
+
+proof fn earlier_leg_is_sooner(
+  leg: Leg,
+  time: Instant,
+  delay: Int,
+  later: Leg,
+  later_time: Instant,
+  wait: Int,
+) {
+  require geometry.is_under_way(leg, 0, time), geometry.is_under_way(later, 0, later_time)
+  require leg.end.minute + delay <= later.start.minute + wait
+  claim is_sooner(time, delay, later_time, wait)
+
+  outline.scaling_keeps_order(time.ticks, leg.end.minute * time.per_minute, later_time.per_minute)
+  outline.scaling_keeps_order(
+    later.start.minute * later_time.per_minute,
+    later_time.ticks,
+    time.per_minute,
+  )
+  outline.scaling_keeps_order(
+    leg.end.minute + delay,
+    later.start.minute + wait,
+    time.per_minute * later_time.per_minute,
+  )
+}
+
+proof fn working_first_is_too_soon(
+  leader: Job,
+  leader_delay: Int,
+  job: Job,
+  delay: Int,
+  minutes: Int,
+) {
+  spec works_first = job.finish().minute + delay <= leader.start().minute + leader_delay + minutes
+  claim every spot: Spot {
+    if works_first and is_ever_on(leader, spot) and is_ever_on(job, spot) {
+      too_soon(leader, leader_delay, job, delay, minutes)
+    }
+  }
+
+  plan.legs_are_in_order(leader.legs)
+  plan.legs_are_in_order(job.legs)
+  prove every spot: Spot {
+    every leader_leg in leader.legs {
+      every leg in job.legs {
+        every leader_time: Instant {
+          every time: Instant {
+            if works_first and is_on(leader_leg, spot, leader_time) and is_on(leg, spot, time) {
+              too_soon_at(spot, leader, leader_delay, job, delay, minutes)
+            }
+          }
+        }
+      }
+    }
+  } by {
+    earlier_leg_is_sooner(leg, time, delay, leader_leg, leader_time, leader_delay + minutes)
+  }
+}

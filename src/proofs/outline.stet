@@ -222,3 +222,12 @@ pub proof fn order_is_ignored(edge: Edge, legs: [Leg], others: [Leg], side: Side
   require traces(edge, legs, side, meter), is_permutation(legs, others)
   claim traces(edge, others, side, meter)
 }
+
+pub proof fn middle_is_reached(leg: Leg, meter: Int) {
+  require meters_of(leg).first <= meter <= meters_of(leg).last
+
+  spec middle = Spot { units: 2 * meter + 1, per_meter: 2 }
+  claim any now: Instant { is_on(leg, middle, now) }
+
+  edge_is_reached(edge_of(leg, :arrival, meter), leg, :arrival, meter, middle)
+}
