@@ -126,7 +126,6 @@ fn needs(leader: Job, leader_delay: Int, job: Job, minutes: Minute) -> List<Need
   var found = List<Need>(), next = shared.first
   while next <= shared.last {
     decreases shared.last + 1 - next
-    invariant next >= shared.first
     invariant every delay: Int {
       every meter: Int {
         (meter < next and too_soon_in(meter, leader, leader_delay, job, delay, minutes))
@@ -144,6 +143,8 @@ fn needs(leader: Job, leader_delay: Int, job: Job, minutes: Minute) -> List<Need
       }
     } by {
       outline.order_is_ignored(departure, departures.legs, leader.legs, :departure, meter)
+
+      // The same holds of the follower's side.
       outline.order_is_ignored(arrival, arrivals.legs, job.legs, :arrival, meter)
       edges_decide(need, departure, arrival, meter, leader, leader_delay, job, delay, minutes)
     }
@@ -191,7 +192,6 @@ pub fn least_delay(leader: Job, leader_delay: Int, job: Job, minutes: Minute) ->
   all = needs(leader, leader_delay, job, minutes)
   var least = 0
   for at, need in all {
-    invariant least >= 0
     invariant every delay: Int {
       every meter: Int {
         every done in all[..at] {

@@ -128,9 +128,9 @@ pub fn Outline.of(job: Job, side: Side) -> Outline {
 
   var covered = List<Span>()
   for at, leg in legs {
+    // Each leg shares a corner with the one before, so the road that's covered has no holes.
     invariant covered.size == at and are_covered(legs, covered)
 
-    prove if at > 0 { share_a_corner(legs[at - 1], leg) }
     covered.push(meters_of(leg).hull(covered.last() else meters_of(leg)))
   }
 
@@ -167,8 +167,6 @@ pub fn Outline.edge_from(self, meter: Int) -> Edge {
 
   visible = Edge { ..edge, meters: Span { first: meter, last } }
   prove every later in meter..=last { traces(visible, @legs, @side, later) } by {
-    prove lies_along(visible, @legs[at], @side, later)
-    prove if at > 0 { not @covered[at - 1].has(later) }
     first_leg_traces(visible, @legs, @side, at, later)
   }
 

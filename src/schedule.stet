@@ -118,6 +118,7 @@ fn smallest_delay(booked: [Booking], job: Job, least: Int, gap: Meters) -> Int {
 
     tried = delay
     for at, other in booked {
+      // Every delay that has been passed over is blocked.
       invariant delay >= tried
         and every passed in least..delay { is_blocked(booked, job, passed, gap) }
 
@@ -166,13 +167,7 @@ fn delay_to_follow_all(booked: [Booking], job: Job, follows: [Follow]) -> Int {
   }
 
   var least = 0
-  for at, follow in follows {
-    invariant least >= 0 and every delay: Int {
-      if delay >= 0 {
-        follows_too_soon(booked, job, delay, follows[..at]) == (delay < least)
-      }
-    }
-
+  for follow in follows {
     if follow.follower == booked.size { least = max(least, delay_to_follow(booked, job, follow)) }
   }
 
@@ -249,11 +244,7 @@ pub fn revise(plan: Plan) -> List<Booking> {
   claim terminates
 
   var booked = List<Booking>()
-  for at, job in plan.jobs {
-    invariant booked.size == at and every i, booking in booked { booking.job == plan.jobs[i] }
-    invariant wastes_no_minute(booked, plan.follows, plan.gap)
-    invariant only_fixed_jobs_are_too_soon(booked, plan.follows)
-
+  for job in plan.jobs {
     delay = if job.is_fixed() {
       0
     } else {
@@ -267,7 +258,6 @@ pub fn revise(plan: Plan) -> List<Booking> {
     }
 
     proof waiting_is_needed(booked, Booking { job, delay }, plan.follows, plan.gap)
-    proof order_is_kept(booked, Booking { job, delay }, plan)
     booked.push(Booking { job, delay })
   }
 

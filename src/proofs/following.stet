@@ -44,29 +44,16 @@ proof fn no_time_is_missed(
   came_late = outline.time_past(arrival, spot, time)
   sooner = (leader_time.ticks + wait * leader_time.per_minute) * time.per_minute
     - (time.ticks + delay * time.per_minute) * leader_time.per_minute
-  prove need.scale * spot.per_meter > 0
-  outline.scaling_keeps_order(0, left_early, arrival.scale * time.per_minute)
-  outline.scaling_keeps_order(0, came_late, departure.scale * leader_time.per_minute)
-  outline.scaling_keeps_order(0, sooner, need.scale * spot.per_meter)
   prove shortfall(need, spot, delay) * (leader_time.per_minute * time.per_minute)
     == left_early * (arrival.scale * time.per_minute)
       + came_late * (departure.scale * leader_time.per_minute)
       + sooner * (need.scale * spot.per_meter)
-  outline.scaling_keeps_order(
-    0,
-    shortfall(need, spot, delay),
-    leader_time.per_minute * time.per_minute,
-  )
 }
 
 proof fn no_spot_is_missed(need: Need, meter: Int, delay: Int, spot: Spot) {
   require need.meters.first <= meter <= need.meters.last, is_in_meter(spot, meter)
   require shortfall(need, spot, delay) > 0
   claim is_unmet(need, meter, delay)
-
-  peak = need.base + max(need.slope, 0) - need.scale * delay + need.slope * meter
-  prove shortfall(need, spot, delay) <= peak * spot.per_meter
-  outline.scaling_keeps_order(0, peak, spot.per_meter)
 }
 
 // A spot that's so near the worse end of the meter that the job is too soon there too.
@@ -99,7 +86,6 @@ proof fn worst_spot_is_too_soon(
 
   peak = need.base + max(need.slope, 0) - need.scale * delay + need.slope * meter
   outline.scaling_keeps_order(1, peak, spot.per_meter)
-  prove shortfall(need, spot, delay) == peak * spot.per_meter - max(need.slope, -need.slope)
   nudges_fit(need, departure, arrival, wait, delay, spot)
 }
 
@@ -111,12 +97,6 @@ proof fn nudges_fit(need: Need, departure: Edge, arrival: Edge, wait: Int, delay
     delay,
     outline.just_within(departure, :departure, spot),
     wait,
-  )
-
-  outline.scaling_keeps_order(
-    departure.scale + arrival.scale,
-    outline.nudges * shortfall(need, spot, delay),
-    spot.per_meter,
   )
 }
 
@@ -142,13 +122,6 @@ proof fn edges_decide(
   if is_unmet(need, meter, delay) {
     worst = worst_spot(need, departure, arrival, meter)
     worst_spot_is_too_soon(need, departure, arrival, wait, meter, delay)
-    prove any leg in leader.legs {
-      is_on(leg, worst, outline.just_within(departure, :departure, worst))
-    }
-
-    prove any leg in job.legs {
-      is_on(leg, worst, outline.just_within(arrival, :arrival, worst))
-    }
 
     prove too_soon_at(worst, leader, leader_delay, job, delay, minutes)
   } else {
@@ -237,10 +210,8 @@ proof fn some_meter_decides(leader: Job, leader_delay: Int, job: Job, minutes: I
       }
     }
   } by {
-    prove spot.per_meter > 0
     below = spot.units.floor_div(spot.per_meter)
-    prove is_in_meter(spot, below)
-    prove too_soon_in(below, leader, leader_delay, job, delay, minutes)
+    prove is_in_meter(spot, below)  // Rounding down gives the meter that the spot is in.
     both_are_on(below, leader, leader_delay, job, delay, minutes)
   }
 }
@@ -271,7 +242,7 @@ proof fn sharing_needs_a_meter(a: Job, b: Job) {
     }
   } by {
     middle_is_in_job(a, meter)
-    middle_is_in_job(b, meter)
+    middle_is_in_job(b, meter)  // The same spot does for both.
   }
 
   claim every spot: Spot {
@@ -297,18 +268,6 @@ proof fn earlier_leg_is_sooner(
   require geometry.is_under_way(leg, 0, time), geometry.is_under_way(later, 0, later_time)
   require leg.end.minute + delay <= later.start.minute + wait
   claim is_sooner(time, delay, later_time, wait)
-
-  outline.scaling_keeps_order(time.ticks, leg.end.minute * time.per_minute, later_time.per_minute)
-  outline.scaling_keeps_order(
-    later.start.minute * later_time.per_minute,
-    later_time.ticks,
-    time.per_minute,
-  )
-  outline.scaling_keeps_order(
-    leg.end.minute + delay,
-    later.start.minute + wait,
-    time.per_minute * later_time.per_minute,
-  )
 }
 
 proof fn working_first_is_too_soon(

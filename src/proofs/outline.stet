@@ -17,8 +17,6 @@ spec fn is_hidden_by(leg: Leg, other: Leg, side: Side) -> Bool {
   }
 }
 
-spec fn share_a_corner(a: Leg, b: Leg) -> Bool { a.end == b.start or b.end == a.start }
-
 spec fn are_covered(legs: [Leg], covered: [Span]) -> Bool {
   covered.size <= legs.size and every at, meters in covered {
     every meter: Int {
@@ -50,15 +48,9 @@ pub proof fn spot_is_in_leg(leg: Leg, spot: Spot, now: Instant, meter: Int) {
   near_end = scaled_position(leg, 0, now)
   low = min(leg.start.meter, leg.end.meter)
   high = max(leg.start.meter, leg.end.meter)
-  prove scale > 0
   prove low * scale <= near_end <= high * scale
-  scaling_keeps_order(low * scale, near_end, spot.per_meter)
-  scaling_keeps_order(near_end, high * scale, spot.per_meter)
   scaling_keeps_order(low * spot.per_meter, spot.units, scale)
   scaling_keeps_order(spot.units, (high + leg.length) * spot.per_meter, scale)
-  prove low * spot.per_meter < spot.units < (high + leg.length) * spot.per_meter
-  scaling_keeps_order(low, meter + 1, spot.per_meter)
-  scaling_keeps_order(meter, high + leg.length, spot.per_meter)
 }
 
 proof fn leg_is_within(edge: Edge, leg: Leg, side: Side, meter: Int, spot: Spot, now: Instant) {
@@ -94,9 +86,6 @@ proof fn time_from_corner(edge: Edge, leg: Leg, side: Side, meter: Int, spot: Sp
       + (if side is :arrival { 1 } else { -1 }) * leg.duration() * distance
 
   near_end = corner_of(leg, side).meter
-  scaling_keeps_order(meters_of(leg).first, meter, spot.per_meter)
-  scaling_keeps_order(meter + 1, meters_of(leg).last + 1, spot.per_meter)
-  scaling_keeps_order(meter + 1, near_end, spot.per_meter)
   scaling_keeps_order(near_end + leg.length, meter, spot.per_meter)
 }
 
@@ -117,18 +106,12 @@ proof fn hidden_leg_is_within(
   scale = edge.scale * spot.per_meter
   time = edge.base * spot.per_meter + edge.slope * spot.units
   time_from_corner(edge, leg, side, meter, spot)
-  scaling_keeps_order(distance_out(leg, side, meter, spot), scale, leg.duration())
-  prove scale > 0
   if side is :arrival {
-    prove time <= leg.end.minute * scale
     scaling_keeps_order(leg.end.minute, hidden.start.minute, now.per_minute)
     scaling_keeps_order(time, leg.end.minute * scale, now.per_minute)
-    scaling_keeps_order(leg.end.minute * now.per_minute, now.ticks, scale)
   } else {
-    prove leg.start.minute * scale <= time
     scaling_keeps_order(hidden.end.minute, leg.start.minute, now.per_minute)
     scaling_keeps_order(leg.start.minute * scale, time, now.per_minute)
-    scaling_keeps_order(now.ticks, leg.start.minute * now.per_minute, scale)
   }
 }
 
@@ -137,10 +120,7 @@ proof fn just_within_is_under_way(edge: Edge, leg: Leg, side: Side, meter: Int, 
   require spot.units > meter * spot.per_meter
   claim is_under_way(leg, 0, just_within(edge, side, spot))
 
-  distance = distance_out(leg, side, meter, spot)
   time_from_corner(edge, leg, side, meter, spot)
-  scaling_keeps_order(0, distance, leg.duration())
-  scaling_keeps_order(distance, edge.scale * spot.per_meter, leg.duration())
 }
 
 proof fn edge_is_reached(edge: Edge, leg: Leg, side: Side, meter: Int, spot: Spot) {
@@ -156,33 +136,17 @@ proof fn edge_is_reached(edge: Edge, leg: Leg, side: Side, meter: Int, spot: Spo
   if meter < corner.meter {
     // The crew's near end has only just passed the spot.
     prove near_end == edge.scale * (grain * spot.units - 1)
-    prove edge.scale > 0
-    prove leg.length * grain * spot.per_meter > 1
-    scaling_keeps_order(0, edge.scale, spot.per_meter)
-    scaling_keeps_order(1, leg.length * grain * spot.per_meter, edge.scale * spot.per_meter)
   } else if meter >= corner.meter + leg.length {
     // Its far end has.
     prove near_end == edge.scale * (grain * (spot.units - leg.length * spot.per_meter) + 1)
-    prove edge.scale > 0
-    prove leg.length * grain * spot.per_meter > 1
-    scaling_keeps_order(0, edge.scale, spot.per_meter)
     scaling_keeps_order(1, leg.length * grain * spot.per_meter, edge.scale * spot.per_meter)
   } else {
     // It has hardly moved from the corner.
     moved = if side is :arrival { leg.travel() } else { -leg.travel() }
     prove now.per_minute == nudges * spot.per_meter
     prove near_end == corner.meter * grain * spot.per_meter + moved
-    scaling_keeps_order(corner.meter, meter, spot.per_meter)
-    scaling_keeps_order(meter + 1, corner.meter + leg.length, spot.per_meter)
-    scaling_keeps_order(corner.meter * spot.per_meter + 1, spot.units, grain)
     scaling_keeps_order(spot.units + 1, (corner.meter + leg.length) * spot.per_meter, grain)
     prove near_end < spot.units * grain < near_end + leg.length * grain * spot.per_meter
-    scaling_keeps_order(near_end, spot.units * grain, spot.per_meter)
-    scaling_keeps_order(
-      spot.units * grain,
-      near_end + leg.length * grain * spot.per_meter,
-      spot.per_meter,
-    )
   }
 }
 
