@@ -2,16 +2,16 @@
 
 Treats each road crew's work as a shape on a chart of distance against time. It finds where crews
 would catch up with each other or work too close, gives each job the smallest delay that clears the
-jobs above it, and prints a revised chart.
+jobs above it and keeps it behind those that it follows, and prints a revised chart.
 
     stet release -o out/roadworks
     out/roadworks examples/mill-road.plan
     out/roadworks --as-planned --width 40 --height 12 < examples/mill-road.plan
 
 `--as-planned` draws the chart without the delays, and `--width` and `--height` limit its cells, to
-72 and 40 by default. It exits with 0 if the revised plan is clear, 1 if fixed jobs clash, 2 for a
-bad plan or option, and 3 if the report couldn't be written. A closed pipe, as with `| head`, ends it
-quietly with 141.
+72 and 40 by default. It exits with 0 if the revised plan is clear, 1 if fixed jobs clash or one is
+out of order, 2 for a bad plan or option, and 3 if the report couldn't be written. A closed pipe, as
+with `| head`, ends it quietly with 141.
 
 ## A plan
 
@@ -73,39 +73,67 @@ Two crews *clash* if at any instant both are on the road with less than the gap 
 *meet* if they'd be on the same piece of it. "Waits for" names the jobs that would be in the way if
 the delay were a minute shorter. [A longer example](examples/mill-road.out) has four crews.
 
+## One job after another
+Anywhere among its lines, a job may name any number of *leaders*:
+
+    job Marking
+      follow Paving by 60 min
+
+At each point of road that both crews are ever on, Marking may then first arrive no sooner than 60
+minutes after Paving has left it for the last time. Pauses and second passes count. It needn't wait
+for Paving to finish, and the gap still applies. A leader has to share road with its follower, and be
+taken before it, unless the follower is fixed.
+
+"Waits for" also names each leader that a job would follow too soon if its delay were a minute
+shorter. The report gains two tables, of the lines that are broken as planned, and of those that
+fixed jobs still break in the revised plan:
+
+    Out of order as planned: 1
+    Job      Follows  Minutes too soon  Where
+    Marking  Paving                 40  1703 to 2030 m
+
+The minutes are the fewest that the follower would have to move to keep that one line, and "Where"
+runs from the lowest to the highest point at which it's broken.
+
 ## What's proved, and what's tested
-The proofs start at the jobs that the reader found, and stop at the lists that the tables and the
-chart are printed from. Between those, for every plan and every fraction of a minute:
+The proofs start at the jobs and follow lines that the reader found, and stop at the lists that the
+tables and the chart are printed from. Between those, for every plan and every fraction of a minute
+or a meter:
 - Both lists of clashes, as planned and remaining, hold exactly those hundredths of a minute in
   which two crews have less than the plan's gap at some instant, however brief. No clash is listed
   twice or cut in two.
 - In the revised plan, two crews clash only if both jobs are fixed, and then they're listed.
+- In the revised plan, a crew reaches a point too soon after its leader only if its job is fixed, and
+  then that's listed.
+- Both lists of jobs out of order have one entry for each broken line, and no others. Each has the
+  fewest minutes that would keep its line, and the lowest and highest meters in which it's broken.
 - Jobs are taken in priority order, with ties in the order given, and any shorter delay would clash
-  with a job taken earlier.
+  with a job taken earlier or follow a leader too soon.
 - Fixed jobs get no delay, and no job is lost, altered or brought forward. Scheduling always ends.
 - The search for a meeting finds the first hundredth of a clash in which the crews overlap, if any.
 - The search for "Waits for" finds just the jobs above that are in the way a minute sooner, and
   there's one for every delay.
 - If the plan can't be read, or the reader finds a mistake, nothing is scheduled and the exit code
-  is 2. Any other plan is scheduled. Once its report is written, the code is 0 if no clash remains,
-  and otherwise 1. It's 3 if the writing fails, other than by a closed pipe.
+  is 2. Any other plan is scheduled. Once its report is written, the code is 0 if no clash or broken
+  follow line remains, and otherwise 1. It's 3 if the writing fails, other than by a closed pipe.
 
 Only tested:
 - Reading a plan, and noticing its mistakes. Generated plans are written out and read back, and each
   word of each kind of line is made wrong in turn. So are line breaks, and names that look alike are
-  tried in pairs.
-- Where a clash is, and printing the tables. The command's whole output is compared with a slow
-  model's, on generated plans of up to six small jobs.
+  tried in pairs. Matching a follow line to its leader, and each reason to refuse one, have examples.
+- Where a clash is, the order of the broken follow lines, and printing the tables. The command's
+  whole output is compared with a slow model's, on generated plans of up to six small jobs, with and
+  without follow lines.
 - The chart. Each cell and label is checked on such plans, and the letters on one of 107 jobs.
-- That the proofs' definition of a clash is the right one. The model has its own, and they agree on
-  those small plans.
+- That the proofs' definitions of a clash and of "too soon" are the right ones. The model has its
+  own, and they agree on those small plans.
 
 Checked at run time: that sums of delays, and the arithmetic for the report, don't overflow, and
 that a crew is on the road where its clash is placed. The command would stop, and not print a wrong
 answer. Tests try that on plans with the largest numbers.
 
 The time taken usually grows with the number of jobs times the number of moves and pauses in the
-plan. A thousand jobs with three pauses each, or fifty with 365, take under a second. That's only
-tested, and a plan that rules out its delays a few minutes at a time is slower. Every clash is
-listed, so a thousand jobs on one spot make half a million rows, and take about 250 MB. Drawing that
-many clashes on a chart of 1,000 rows takes most of a minute.
+plan. A thousand jobs with three pauses each, or fifty with 365, take under a second, even if each
+follows the last. That's only tested, and a plan that rules out its delays a few minutes at a time is
+slower. Every clash is listed, so a thousand jobs on one spot make half a million rows, and take
+about 250 MB. Drawing that many clashes on a chart of 1,000 rows takes most of a minute.
