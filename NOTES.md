@@ -1,18 +1,22 @@
 # Notes
 
 ## Open questions about the spec
-None.
+- What if rounding a delay up puts the job in another's way? The ticket for "round delay" doesn't
+  say. Rule 2 wins, so the job goes on to the first multiple that's clear. If it needs 10 minutes,
+  rounds to 60, and would clash at 60, it gets 120.
 
 ## Rules that must always hold
 1. No clash is missed, even one that begins and ends between two whole minutes, and no clash is
    made up.
 2. In the revised plan, two crews clash only if both jobs are fixed.
-3. No job waits a minute longer than it must to clear the jobs above it and keep behind its leaders.
+3. Each job gets the smallest delay that clears the jobs above it and keeps it behind its leaders,
+   of those that rule 8 allows. So a job that needs no delay gets none.
 4. Fixed jobs never move, and every clash between them is reported.
 5. A delay only moves a job later. No job is lost, brought forward, sped up or sent elsewhere.
 6. A plan with a mistake in it is refused, and never scheduled by a guess.
 7. No crew reaches any point too soon after its leader, even by a fraction of a minute, unless its
    job is fixed, and then that's reported.
+8. A job with a "round delay" line is only ever delayed by a multiple of its minutes.
 
 ## Other rules that a user would notice
 - Exactly the gap is far enough, and a crew may start at the minute that another finishes.
@@ -43,3 +47,6 @@ None.
 - Only a plan with a follow line gets the two tables of jobs that are out of order. Their rows go by
   the follower's place in the revised plan, then the leader's. "Where" is rounded outward to a meter,
   and may take in road on which the line is kept. The chart marks only clashes.
+- It's the delay that's rounded, and not the start. Later jobs may use the time that this leaves free.
+  "Waits for" looks one multiple sooner, but "Minutes too soon" is never rounded.
+- A job has at most one "round delay" line, even if it's fixed, where the line changes nothing.
