@@ -89,6 +89,13 @@ pub fn jobs(small_jobs: [SmallJob]) -> List<Job> {
   all
 }
 
+pub type SmallUnit = Int where 1 <= it <= 12
+
+// The same jobs, with their delays rounded to each of `units` in turn.
+pub fn rounded(given: [Job], units: [SmallUnit; 6]) -> List<Job> {
+  List.filled_by(given.size, i => Job { ..given[i], delay_unit: units[i] })
+}
+
 // The jobs as a user would write them. A change of speed is a pause that takes no time.
 pub fn plan_text(given: [Job], gap: Int, lines: [Follow] = []) -> Text {
   taken = in_order(given)
@@ -175,13 +182,15 @@ pub fn in_the_way(above: [Booking], next: Booking, lines: [Follow], gap: Int) ->
   names
 }
 
-// Takes the jobs in priority order, and tries each delay in turn.
+// Takes the jobs in priority order, and tries each delay in turn. The first that's clear is rounded
+// up, and if that one isn't clear, the search goes on from there.
 pub fn revise(given: [Job], gap: Int, lines: [Follow] = []) -> List<Booking> {
   var booked = List<Booking>()
   for each_job in in_order(given) {
     var next = Booking { job: each_job, delay: 0 }
     while each_job.priority != :fixed and in_the_way(booked, next, lines, gap).size > 0 {
-      next.delay += 1
+      while in_the_way(booked, next, lines, gap).size > 0 { next.delay += 1 }
+      while next.delay % each_job.delay_unit != 0 { next.delay += 1 }
     }
 
     booked.push(next)

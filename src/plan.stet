@@ -1,6 +1,6 @@
 // The jobs on one road, in the order in which they get to use it.
 
-import ./geometry { Leg, Meters, Minute, Point }
+import ./geometry { Leg, Meters, Minute, Point, max_number }
 import ./spans { Span }
 
 pub type Rank = Int where it >= 1
@@ -19,7 +19,12 @@ pub proof fn legs_are_in_order(legs: [Leg]) {
   if legs.size > 1 { legs_are_in_order(legs[..legs.size - 1]) }
 }
 
-pub data Job { name: Text, priority: Priority, legs: Legs }
+// A job can only be delayed by a multiple of this many minutes.
+pub type DelayUnit = Int where 1 <= it <= max_number
+
+pub data Job { name: Text, priority: Priority, legs: Legs, delay_unit: DelayUnit = 1 }
+
+pub spec fn allows_delay(job: Job, delay: Int) -> Bool { delay % job.delay_unit == 0 }
 
 pub fn Job.is_fixed(self) -> Bool { @priority is :fixed }
 pub fn Job.start(self) -> Point { @legs[0].start }

@@ -31,6 +31,7 @@ pub fn Outcome.of(plan: Plan) -> Outcome {
 
   // The revised plan, and all of its clashes.
   claim schedule.keeps_jobs(result.revised, plan)
+  claim schedule.delays_are_rounded(result.revised)
   claim schedule.wastes_no_minute(result.revised, plan.follows, plan.gap)
   claim schedule.only_fixed_jobs_clash(result.revised, plan.gap)
   claim schedule.only_fixed_jobs_are_too_soon(result.revised, plan.follows)

@@ -103,3 +103,25 @@ test "at any size, only fixed jobs remain out of order, and each is told how far
   expect found.all(breach => breach.minutes_too_soon > 0 and not breach.meters.is_empty())
   expect outcome.tables().count("crew") >= plan.jobs.size + 2 * found.size
 }
+
+test "at any size, a rounded delay is a multiple, brings no clash and is explained" (
+  extreme_jobs: ExtremeJobs,
+  units: [Extreme; 6],
+  gap: Extreme,
+) {
+  jobs = List.filled_by(extreme_jobs.size, i => Job {
+    ..extreme_jobs[i].job(),
+    delay_unit: max(units[i].value(), 1),
+  })
+
+  outcome = Outcome.of(Plan.new(gap.value(), jobs))
+  expect outcome.remaining_clashes.all(clash => outcome.revised[clash.lower].job.is_fixed())
+  for index, booking in outcome.revised {
+    expect booking.delay % booking.job.delay_unit == 0
+    expect schedule.waits_for(outcome.revised, index, [], outcome.gap).is_empty()
+      == (booking.delay == 0)
+  }
+
+  expect outcome.tables().count("crew") >= jobs.size
+  expect outcome.chart(false, 12, 10).is_empty() == jobs.is_empty()
+}

@@ -4,7 +4,7 @@ part proofs/schedule
 
 import ./following { too_soon }
 import ./geometry { Leg, Meters, clashing_delays, legs_clash }
-import ./plan { Follow, Job, Plan }
+import ./plan { Follow, Job, Plan, allows_delay }
 import ./spans { Span }
 
 // A job, moved later as a whole by `delay` minutes.
@@ -35,10 +35,14 @@ spec fn is_blocked(booked: [Booking], job: Job, delay: Int, gap: Int) -> Bool {
 }
 
 // Moves `job` on from `delay`, past each clash with one leg of another job that it comes upon.
+// Rounding each move, and not just the last, lets one round of the search pass a queue of jobs.
 fn push_past_leg(other: Leg, other_delay: Int, job: Job, delay: Int, gap: Meters) -> Int {
   claim result >= delay
+  claim result == delay or allows_delay(job, result)
   claim every passed in delay..result {
-    any leg in job.legs { legs_clash(other, other_delay, leg, passed, gap) }
+    if passed == delay or allows_delay(job, passed) {
+      any leg in job.legs { legs_clash(other, other_delay, leg, passed, gap) }
+    }
   }
 
   claim if result == delay {
@@ -50,8 +54,11 @@ fn push_past_leg(other: Leg, other_delay: Int, job: Job, delay: Int, gap: Meters
   (_, begun) = job.legs_in(delay, other.steps(other_delay))
   var later = delay
   for i in reverse 0..begun {
+    invariant later == delay or allows_delay(job, later)
     invariant later >= delay and every passed in delay..later {
-      any leg in job.legs { legs_clash(other, other_delay, leg, passed, gap) }
+      if passed == delay or allows_delay(job, passed) {
+        any leg in job.legs { legs_clash(other, other_delay, leg, passed, gap) }
+      }
     }
 
     invariant if later == delay {
@@ -61,7 +68,7 @@ fn push_past_leg(other: Leg, other_delay: Int, job: Job, delay: Int, gap: Meters
     leg = job.legs[i]
     if leg.end.minute + later <= other.start.minute + other_delay { break }
     blocked = clashing_delays(other, other_delay, leg, gap)
-    if blocked.has(later) { later = blocked.last + 1 }
+    if blocked.has(later) { later = (blocked.last + 1).round_up(job.delay_unit) }
   }
 
   later
@@ -71,8 +78,12 @@ fn push_past_leg(other: Leg, other_delay: Int, job: Job, delay: Int, gap: Meters
 // passed, so the delay is only known to be clear if it hasn't changed.
 fn Booking.push_back(self, job: Job, delay: Int, gap: Meters) -> Int {
   claim result >= delay
-  claim every passed in delay..result { jobs_clash(@job, @delay, job, passed, gap) }
-  claim if result == delay { not jobs_clash(@job, @delay, job, delay, gap) }
+  claim result == delay or allows_delay(job, result)
+  claim every passed in delay..result {
+    if allows_delay(job, passed) { jobs_clash(@job, @delay, job, passed, gap) }
+  }
+
+  claim (result > delay) == jobs_clash(@job, @delay, job, delay, gap)
   claim if result > delay { delay < @job.finish().minute + @delay }
 
   proof plan.legs_are_in_order(@job.legs)
@@ -107,20 +118,25 @@ spec fn last_finish(booked: [Booking]) -> Int {
 fn smallest_delay(booked: [Booking], job: Job, least: Int, gap: Meters) -> Int {
   require least >= 0
   claim result >= least and not is_blocked(booked, job, result, gap)
-  claim every delay in least..result { is_blocked(booked, job, delay, gap) }
+  claim allows_delay(job, result)
+  claim every delay in least..result {
+    if allows_delay(job, delay) { is_blocked(booked, job, delay, gap) }
+  }
 
   // There can be a clash for every pair of legs, which is too many to keep.
   claim never allocates
 
-  var delay = least
+  var delay = least.round_up(job.delay_unit)
   loop {
     decreases max(last_finish(booked) - delay, 0)
 
     tried = delay
     for at, other in booked {
-      // Every delay that has been passed over is blocked.
-      invariant delay >= tried
-        and every passed in least..delay { is_blocked(booked, job, passed, gap) }
+      // Every allowed delay that has been passed over is blocked.
+      invariant delay >= tried and allows_delay(job, delay)
+      invariant every passed in least..delay {
+        if allows_delay(job, passed) { is_blocked(booked, job, passed, gap) }
+      }
 
       // A delay that stays put is clear so far, and one can only move while some job is unfinished.
       invariant if delay == tried {
@@ -202,13 +218,20 @@ spec fn holds_up(
   }
 }
 
-// With any shorter delay, a job would clash with one above it or follow a leader too soon.
+// With any shorter delay that it allows, a job would clash with one above it or follow a leader
+// too soon.
 pub spec fn wastes_no_minute(bookings: [Booking], follows: [Follow], gap: Int) -> Bool {
   every i, booking in bookings {
     every shorter in 0..booking.delay {
-      any above in 0..i { holds_up(bookings, above, i, shorter, follows, gap) }
+      if allows_delay(booking.job, shorter) {
+        any above in 0..i { holds_up(bookings, above, i, shorter, follows, gap) }
+      }
     }
   }
+}
+
+pub spec fn delays_are_rounded(bookings: [Booking]) -> Bool {
+  every booking in bookings { allows_delay(booking.job, booking.delay) }
 }
 
 // In these bookings, the follower reaches some point too soon after its leader.
@@ -238,6 +261,7 @@ pub spec fn only_fixed_jobs_clash(bookings: [Booking], gap: Int) -> Bool {
 
 pub fn revise(plan: Plan) -> List<Booking> {
   claim keeps_jobs(result, plan)
+  claim delays_are_rounded(result)
   claim wastes_no_minute(result, plan.follows, plan.gap)
   claim only_fixed_jobs_clash(result, plan.gap)
   claim only_fixed_jobs_are_too_soon(result, plan.follows)
@@ -270,29 +294,30 @@ fn Booking.blocks(self, job: Job, delay: Int, gap: Meters) -> Bool {
   @push_back(job, delay, gap) > delay
 }
 
-// Whether the job at `above` keeps the one at `index` from starting a minute sooner.
+// Whether the job at `above` keeps the one at `index` from having this delay.
 fn is_in_the_way(
   bookings: [Booking],
   above: Size,
   index: Size,
+  delay: Int,
   follows: [Follow],
   gap: Meters,
 ) -> Bool {
-  require above < index < bookings.size, bookings[index].delay > 0
-  claim result == holds_up(bookings, above, index, bookings[index].delay - 1, follows, gap)
+  require above < index < bookings.size, delay >= 0
+  claim result == holds_up(bookings, above, index, delay, follows, gap)
 
-  Booking { job, delay } = bookings[index]
-  if bookings[above].blocks(job, delay - 1, gap) { return true }
+  job = bookings[index].job
+  if bookings[above].blocks(job, delay, gap) { return true }
   for follow in follows {
     is_this_pair = follow.follower == index and follow.leader == above
-    if is_this_pair and delay_to_follow(bookings, job, follow) >= delay { return true }
+    if is_this_pair and delay_to_follow(bookings, job, follow) > delay { return true }
   }
 
   false
 }
 
 // The names of the jobs above that a delayed job would clash with, or follow too soon, if it
-// started a minute sooner.
+// had one unit less of delay.
 pub fn waits_for(bookings: [Booking], index: Size, follows: [Follow], gap: Meters) -> List<Text> {
   require index < bookings.size
 
@@ -300,25 +325,32 @@ pub fn waits_for(bookings: [Booking], index: Size, follows: [Follow], gap: Meter
   claim if waiting.delay > 0 {
     result
       == range_list(0, index)
-        .filter(above => holds_up(bookings, above, index, waiting.delay - 1, follows, gap))
+        .filter(above => {
+          holds_up(bookings, above, index, waiting.delay - waiting.job.delay_unit, follows, gap)
+        })
         .map(above => bookings[above].job.name)
   }
 
   // Every delay in a revised plan is explained, and no job is blamed where there's none.
-  claim if wastes_no_minute(bookings, follows, gap) { (result.size > 0) == (waiting.delay > 0) }
+  claim if delays_are_rounded(bookings) and wastes_no_minute(bookings, follows, gap) {
+    (result.size > 0) == (waiting.delay > 0)
+  }
 
   if bookings[index].delay <= 0 { return [] }
+  shorter = bookings[index].delay - bookings[index].job.delay_unit
   own = follows.filter(follow => follow.follower == index)
   var names = List<Text>()
   for above in 0..index {
     invariant names
       == range_list(0, above)
-        .filter(done => holds_up(bookings, done, index, waiting.delay - 1, follows, gap))
+        .filter(done => holds_up(bookings, done, index, shorter, follows, gap))
         .map(done => bookings[done].job.name)
 
-    prove holds_up(bookings, above, index, waiting.delay - 1, own, gap)
-      == holds_up(bookings, above, index, waiting.delay - 1, follows, gap)
-    if is_in_the_way(bookings, above, index, own, gap) { names.push(bookings[above].job.name) }
+    prove holds_up(bookings, above, index, shorter, own, gap)
+      == holds_up(bookings, above, index, shorter, follows, gap)
+    if is_in_the_way(bookings, above, index, shorter, own, gap) {
+      names.push(bookings[above].job.name)
+    }
   }
 
   names

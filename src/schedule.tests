@@ -1,4 +1,4 @@
-import ./model { SmallFollows, SmallJobs, Tiny }
+import ./model { SmallFollows, SmallJobs, SmallUnit, Tiny }
 
 fn delays(gap: Meters, jobs: [Job]) -> List<Int> {
   revise(Plan.new(gap, jobs)).map(booking => booking.delay)
@@ -83,19 +83,56 @@ test "a fixed job's follow line moves nobody" {
   expect delays_with(jobs, Follow { follower: 0, leader: 1, minutes: 5 }) == [0, 0]
 }
 
-test "with follow lines, the delays and what they wait for are the model's" (
-  small_jobs: SmallJobs,
-  lines: SmallFollows,
-  gap: Tiny,
-) {
-  jobs = model.jobs(small_jobs)
+fn expect_the_models_delays(jobs: [Job], lines: SmallFollows, gap: Tiny) {
   follows = model.follows(jobs, lines)
   bookings = revise(plan_with(gap, jobs, follows))
   expect bookings == model.revise(jobs, gap, follows)
   for index, booking in bookings {
     if booking.delay == 0 { continue }
-    sooner = Booking { ..booking, delay: booking.delay - 1 }
+    sooner = Booking { ..booking, delay: booking.delay - booking.job.delay_unit }
     expect waits_for(bookings, index, follows, gap)
       == model.in_the_way(bookings[..index], sooner, follows, gap)
   }
+}
+
+test "with follow lines, the delays and what they wait for are the model's" (
+  small_jobs: SmallJobs,
+  lines: SmallFollows,
+  gap: Tiny,
+) {
+  expect_the_models_delays(model.jobs(small_jobs), lines, gap)
+}
+
+fn rounding(job: Job, delay_unit: Int) -> Job { Job { ..job, delay_unit } }
+
+test "a delay is rounded up, whenever the job starts, and a multiple stays as it is" {
+  (needed, rounded) = each((0, 0), (1, 1440), (1279, 1440), (1440, 1440), (1441, 2880))
+  expect delays(0, [standing(0, 0, 7 + needed), rounding(standing(1, 7, 20), 1440)]) == [0, rounded]
+}
+
+test "a job isn't rounded into a clash, but goes on to the first multiple that's clear" {
+  fixed = [
+    model.job("first", 0, 10, [(0, 0), (10, 0)]),
+    model.job("second", 0, 10, [(65, 0), (70, 0)]),
+    model.job("third", 0, 10, [(115, 0), (121, 0)]),
+  ]
+
+  expect delays(0, fixed + [standing(1, 0, 10)]) == [0, 0, 0, 10]
+  bookings = revise(Plan.new(0, fixed + [rounding(standing(1, 0, 10), 60)]))
+  expect bookings[3].delay == 180 and waits_for(bookings, 3, [], 0) == ["third"]
+}
+
+test "a follower's delay is rounded too, and may then bring a clash" {
+  jobs = [standing(0, 65, 70), standing(1, 0, 10), rounding(standing(2, 10, 20), 25)]
+  (minutes, delay) = each((0, 0), (1, 25), (25, 25), (26, 75))
+  expect delays_with(jobs, Follow { follower: 2, leader: 1, minutes }) == [0, 0, delay]
+}
+
+test "with rounding, the delays and what they wait for are the model's" (
+  small_jobs: SmallJobs,
+  units: [SmallUnit; 6],
+  lines: SmallFollows,
+  gap: Tiny,
+) {
+  expect_the_models_delays(model.rounded(model.jobs(small_jobs), units), lines, gap)
 }
