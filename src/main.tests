@@ -2,7 +2,7 @@
 import unicode
 import server/scenarios { CommandResult, run_command, start_command }
 import ./clashes { Clash }
-import ./model { SmallFollows, SmallJobs, Tiny }
+import ./model { SmallFollows, SmallJobs, SmallUnit, Tiny }
 import ./plan { Follow, Job }
 import ./schedule { Booking }
 
@@ -211,8 +211,8 @@ fn expected_bookings(bookings: [Booking], follows: [Follow], gap: Int) -> Text {
   for index, booking in bookings {
     Booking { job, delay } = booking
     minutes = job.legs.flat_map(leg => [leg.start.minute + delay, leg.end.minute + delay])
-    in_the_way =
-      model.in_the_way(bookings[..index], Booking { job, delay: delay - 1 }, follows, gap)
+    sooner = Booking { job, delay: delay - job.delay_unit }
+    in_the_way = model.in_the_way(bookings[..index], sooner, follows, gap)
 
     rows.push([
       "ABCDEF"[index..index + 1],
@@ -276,6 +276,17 @@ test "with follow lines, the whole report and the exit code are the model's" (
   as_planned: Bool,
 ) with scenarios {
   jobs = model.jobs(small_jobs)
+  expect_the_models_report(jobs, model.follows(jobs, lines), gap, as_planned)
+}
+
+test "with round lines, the whole report and the exit code are the model's" (
+  small_jobs: SmallJobs,
+  units: [SmallUnit; 6],
+  lines: SmallFollows,
+  gap: Tiny,
+  as_planned: Bool,
+) with scenarios {
+  jobs = model.rounded(model.jobs(small_jobs), units)
   expect_the_models_report(jobs, model.follows(jobs, lines), gap, as_planned)
 }
 

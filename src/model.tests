@@ -108,6 +108,7 @@ pub fn plan_text(given: [Job], gap: Int, lines: [Follow] = []) -> Text {
       text += "follow {taken[line.leader].name} by {line.minutes} min\n"
     }
 
+    if each_job.delay_unit > 1 { text += "round delay to {each_job.delay_unit} min\n" }
     text += if each_job.priority is :ranked(rank) { "priority {rank}\n" } else { "fixed\n" }
     text += "length {first.length} m\nstart {first.start.minute} min at {first.start.meter} m\n"
     for crew in each_job.legs {

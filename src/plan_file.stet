@@ -3,7 +3,7 @@
 import unicode
 import ./following
 import ./geometry { Leg, Length, Meters, Minute, Point, max_number }
-import ./plan { Follow, Job, Plan, Priority, Rank }
+import ./plan { DelayUnit, Follow, Job, Plan, Priority, Rank }
 
 // `line` is none if the mistake is in the plan as a whole.
 pub data Mistake { line: Int?, message: Text }
@@ -18,6 +18,7 @@ table Keyword | form: Str {
   pause       | "pause MINUTE to MINUTE min at METERS m"
   finish      | "finish MINUTE min at METERS m"
   follow      | "follow NAME by MINUTES min"
+  round       | "round delay to MINUTES min"
 }
 
 type Statement = gap(Meters) | job(Text) | detail(Detail)
@@ -29,6 +30,7 @@ type Detail =
   | pause(from: Point, to: Point)
   | finish(Point)
   | follow(leader: Text, minutes: Minute)
+  | round(DelayUnit)
 
 fn mistake(line: Int, message: Str) -> Mistake { Mistake { line, message } }
 
@@ -54,6 +56,7 @@ fn read_statement(line: Int, words: [Str]) -> Statement {
       :detail(:pause(read_point(line, from, meter), read_point(line, to, meter)))
     ["follow", _, .., "by", minutes, "min"] =>
       :detail(:follow(words[1..words.size - 3].join(" "), read_number(line, minutes, 0)))
+    ["round", "delay", "to", minutes, "min"] => :detail(:round(read_number(line, minutes, 1)))
     else => fail mistake(line, what_was_expected(words[0]))
   }
 }
@@ -76,6 +79,7 @@ type Draft {
   route: List<Point> = [],
   is_finished: Bool = false,
   follows: List<FollowLine> = [],
+  delay_unit: DelayUnit? = none,
 }
 
 fn Draft.add(edit self, line: Int, detail: Detail) {
@@ -105,6 +109,10 @@ fn Draft.add(edit self, line: Int, detail: Detail) {
       @is_finished = true
     }
     :follow(leader, minutes) => @follows.push(FollowLine { line, leader, minutes })
+    :round(minutes) => {
+      if @delay_unit is not none { fail mistake(line, "the job's delay is already rounded") }
+      @delay_unit = minutes
+    }
   }
 }
 
@@ -131,7 +139,7 @@ fn Draft.job(self) -> Job {
   if @route.is_empty() { fail @lacks("a start") }
   if not @is_finished { fail @lacks("a finish") }
   legs = List.filled_by(@route.size - 1, i => Leg { start: @route[i], end: @route[i + 1], length })
-  Job { name: @name, priority, legs }
+  Job { name: @name, priority, legs, delay_unit: @delay_unit else 1 }
 }
 
 // An editor may start a new line at any of these, so what follows one in a comment or a name would

@@ -56,7 +56,7 @@ test "a line that can't be read is refused" {
   expect complaint("120 m", "120 yd") == `6: expected "length METERS m"`
   expect complaint("Paving  lot #2", "") == `4: expected "job NAME"`
   expect complaint("pause", "paws")
-    == `8: "paws" isn't one of gap, job, fixed, priority, length, start, pause, finish, follow`
+    == `8: "paws" isn't one of gap, job, fixed, priority, length, start, pause, finish, follow, round`
   expect complaint("120", "0") == `6: "0" isn't a whole number from 1 to 1000000000`
   expect complaint("priority 2", "priority 0") == `5: "0" isn't a whole number from 1 to 1000000000`
   expect complaint("900", "1000000000") == "nothing"
@@ -342,4 +342,41 @@ test "a job that isn't fixed can only follow one that's taken before it" {
     == if own == 0 or leaders < own { none } else { some(mistake(18, refusal)) }
   expect mistake_in(leader + follower)
     == if own == 0 or leaders <= own { none } else { some(mistake(23, refusal)) }
+}
+
+test "a round line may be anywhere among its job's lines, and is for that job alone" {
+  at = each(1..12)
+  minutes = each(1, 15, 1_000_000_000)
+  var lines = copy two_jobs, expected = read(two_jobs.join("\n")).jobs
+  lines.insert(at + 1, "round delay to {minutes} min")
+  expected[if at < 6 { 0 } else { 1 }].delay_unit = minutes
+  expect read(lines.join("\n")).jobs == expected
+}
+
+test "a round line that can't be read is refused" {
+  line = each(
+    "round",
+    "round to 15 min",
+    "round start to 15 min",
+    "round delay 15 min",
+    "round delay by 15 min",
+    "round delay up to 15 min",
+    "round delay to min",
+    "round delay to 15",
+    "round delay to 15 m",
+    "round delay to 15 min # shifts",
+  )
+  expect mistake_in(line) == mistake(13, `expected "round delay to MINUTES min"`)
+
+  word = each("0", "-15", "+15", "1.5", "1,440", "1000000001", "99999999999999999999")
+  expect mistake_in("round delay to {word} min")
+    == mistake(13, "\"{word}\" isn't a whole number from 1 to 1000000000")
+  expect mistake_with(0, "gap 5 m\nround delay to 15 min")
+    == mistake(2, `expected "job NAME" first`)
+}
+
+test "a job can't have two round lines, even if they'd change nothing" {
+  index = each(2, 7)  // The fixed job, and the other.
+  lines = "round delay to {each(1, 15)} min\n{two_jobs[index]}\nround delay to {each(1, 15)} min"
+  expect mistake_with(index, lines) == mistake(index + 3, "the job's delay is already rounded")
 }
