@@ -133,3 +133,33 @@ awk 'BEGIN {
 }' | run_in_time "back and forth"
 expect_line '^J2 +J1 +100007  0 to 200000 m$'
 expect_line ' J2 +2 +100007 +100007 +200007 +J1$'
+
+# A thousand jobs want one spot for the same minute, and round to a day or to the most allowed. Every
+# gap between them would fit the next job, but for its rounding.
+for unit in 1440 1000000000; do
+  awk -v unit="$unit" 'BEGIN {
+    print "gap 0 m"
+    for (n = 1; n <= 1000; n++) {
+      printf "job J%d\npriority %d\nround delay to %d min\nlength 1 m\n", n, n, unit
+      print "start 0 min at 0 m\nfinish 1 min at 0 m"
+    }
+  }' | run_in_time "a queue rounded to $unit"
+  last=$((999 * unit))
+  expect_line " J1000 +1000 +$last +$last +$((last + 1)) +J999\$"
+  expect_line '^Clashes that remain, between fixed jobs: none$'
+done
+
+# One crew comes to 0 m at the top of each of 50,000 hours. Another, with as many legs, starts there
+# and leaves at once. Every whole hour is ruled out in turn, until the first crew is done.
+awk 'BEGIN {
+  print "gap 0 m\njob Hourly\nfixed\nlength 5 m\nstart 0 min at 0 m"
+  for (n = 0; n < 50000; n++) {
+    printf "pause %d to %d min at 0 m\n", n * 60, n * 60 + 1
+    printf "pause %d to %d min at 1000 m\n", n * 60 + 2, n * 60 + 59
+  }
+  print "finish 2999999 min at 1000 m"
+  print "job Rounded\npriority 1\nround delay to 60 min\nlength 5 m\nstart 0 min at 0 m"
+  for (n = 0; n < 100000; n++) printf "pause %d to %d min at 2000 m\n", n * 30 + 1, n * 30 + 30
+  print "finish 3000000 min at 2000 m"
+}' | run_in_time "every hour is taken"
+expect_line ' Rounded +1 +3000000 +3000000 +6000000 +Hourly$'
