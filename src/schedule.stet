@@ -267,6 +267,12 @@ pub fn revise(plan: Plan) -> List<Booking> {
   claim only_fixed_jobs_are_too_soon(result, plan.follows)
   claim terminates
 
+  // However it's rounded, a job that nothing holds up isn't kept waiting.
+  claim every i, booking in result {
+    booking.delay == 0
+      or any above in 0..i { holds_up(result, above, i, 0, plan.follows, plan.gap) }
+  }
+
   var booked = List<Booking>()
   for job in plan.jobs {
     delay = if job.is_fixed() {
