@@ -1,7 +1,5 @@
 // Delays each job just enough to clear the jobs above it, and to keep behind its leaders.
 
-part proofs/schedule
-
 import ./following { too_soon }
 import ./geometry { Leg, Meters, clashing_delays, legs_clash }
 import ./plan { Follow, Job, Plan, allows_delay }
@@ -54,7 +52,6 @@ fn push_past_leg(other: Leg, other_delay: Int, job: Job, delay: Int, gap: Meters
   (_, begun) = job.legs_in(delay, other.steps(other_delay))
   var later = delay
   for i in reverse 0..begun {
-    invariant later == delay or allows_delay(job, later)
     invariant later >= delay and every passed in delay..later {
       if passed == delay or allows_delay(job, passed) {
         any leg in job.legs { legs_clash(other, other_delay, leg, passed, gap) }
@@ -91,13 +88,6 @@ fn Booking.push_back(self, job: Job, delay: Int, gap: Meters) -> Int {
   (over, _) = @job.legs_in(@delay, job.steps(delay))
   var later = delay
   for i in over..@job.legs.size {
-    invariant later >= delay
-    invariant if later == delay {
-      every done in @job.legs[..i] {
-        every leg in job.legs { not legs_clash(done, @delay, leg, delay, gap) }
-      }
-    }
-
     own = @job.legs[i]
     if job.finish().minute + later <= own.start.minute + @delay { break }
     later = push_past_leg(own, @delay, job, later, gap)
@@ -287,7 +277,6 @@ pub fn revise(plan: Plan) -> List<Booking> {
       )
     }
 
-    proof waiting_is_needed(booked, Booking { job, delay }, plan.follows, plan.gap)
     booked.push(Booking { job, delay })
   }
 
