@@ -95,6 +95,20 @@ fixed jobs still break in the revised plan:
 The minutes are the fewest that the follower would have to move to keep that one line, and "Where"
 runs from the lowest to the highest point at which it's broken.
 
+## Delays of whole days or quarter hours
+Anywhere among its lines, a job may have one line such as this, with minutes from 1 to 1,000,000,000:
+
+    job Paving
+      round delay to 1440 min
+
+Its delay is then rounded up to a multiple of those minutes, so 1,279 becomes 1,440, and 0 stays 0.
+If it would clash there, it goes on to the first multiple that's clear. It's the delay that's rounded,
+and not the start, so a crew that's delayed by whole days keeps its hours. Jobs that are taken later
+may use the time that it leaves free. On a fixed job, the line changes nothing.
+
+For such a job, "Waits for" names the jobs that would be in the way, or that it would follow too
+soon, if its delay were one multiple shorter.
+
 ## What's proved, and what's tested
 The proofs start at the jobs and follow lines that the reader found, and stop at the lists that the
 tables and the chart are printed from. Between those, for every plan and every fraction of a minute
@@ -108,11 +122,13 @@ or a meter:
 - Both lists of jobs out of order have one entry for each broken line, and no others. Each has the
   fewest minutes that would keep its line, and the lowest and highest meters in which it's broken.
 - Jobs are taken in priority order, with ties in the order given, and any shorter delay would clash
-  with a job taken earlier or follow a leader too soon.
+  with a job taken earlier or follow a leader too soon. For a job that rounds its delay, that's any
+  shorter multiple.
+- A rounded delay is always a multiple of its job's minutes, and a job that needs no delay gets none.
 - Fixed jobs get no delay, and no job is lost, altered or brought forward. Scheduling always ends.
 - The search for a meeting finds the first hundredth of a clash in which the crews overlap, if any.
-- The search for "Waits for" finds just the jobs above that are in the way a minute sooner, and
-  there's one for every delay.
+- The search for "Waits for" finds just the jobs above that are in the way a minute sooner, or
+  one multiple sooner if the delay is rounded, and there's one for every delay.
 - If the plan can't be read, or the reader finds a mistake, nothing is scheduled and the exit code
   is 2. Any other plan is scheduled. Once its report is written, the code is 0 if no clash or broken
   follow line remains, and otherwise 1. It's 3 if the writing fails, other than by a closed pipe.
@@ -121,9 +137,10 @@ Only tested:
 - Reading a plan, and noticing its mistakes. Generated plans are written out and read back, and each
   word of each kind of line is made wrong in turn. So are line breaks, and names that look alike are
   tried in pairs. Matching a follow line to its leader, and each reason to refuse one, have examples.
+  So do "round delay" lines, and each reason to refuse one.
 - Where a clash is, the order of the broken follow lines, and printing the tables. The command's
   whole output is compared with a slow model's, on generated plans of up to six small jobs, with and
-  without follow lines.
+  without follow lines and rounding.
 - The chart. Each cell and label is checked on such plans, and the letters on one of 107 jobs.
 - That the proofs' definitions of a clash and of "too soon" are the right ones. The model has its
   own, and they agree on those small plans.
