@@ -110,34 +110,35 @@ For such a job, "Waits for" names the jobs that would be in the way, or that it 
 soon, if its delay were one multiple shorter.
 
 ## What's proved, and what's tested
-The proofs start at the jobs and follow lines that the reader found, and stop at the lists that the
-tables and the chart are printed from. Between those, for every plan and every fraction of a minute
-or a meter:
+The proofs cover what the command works out, but not reading the plan's text or printing the answers.
+These are proved for every plan, and for every fraction of a minute or a meter:
 - Both lists of clashes, as planned and remaining, hold exactly those hundredths of a minute in
   which two crews have less than the plan's gap at some instant, however brief. No clash is listed
   twice or cut in two.
+- "Meet at" is the first hundredth of a minute in a clash in which the crews overlap, if they do.
 - In the revised plan, two crews clash only if both jobs are fixed, and then they're listed.
 - In the revised plan, a crew reaches a point too soon after its leader only if its job is fixed, and
   then that's listed.
-- Both lists of jobs out of order have one entry for each broken line, and no others. Each has the
-  fewest minutes that would keep its line, and the lowest and highest meters in which it's broken.
-- Jobs are taken in priority order, with ties in the order given, and any shorter delay would clash
-  with a job taken earlier or follow a leader too soon. For a job that rounds its delay, that's any
-  shorter multiple.
-- A rounded delay is always a multiple of its job's minutes, and a job that needs no delay gets none.
+- Both lists of jobs out of order have one entry for each broken follow line, and no others. Each has
+  the fewest minutes that would keep its line, and the lowest and highest meters in which it's broken.
+- Jobs are taken in priority order, with ties in the order given.
+- With any shorter delay, a job would clash with one taken earlier, or follow a leader too soon. So a
+  job that needs no delay gets none.
+- A job with a "round delay" line is only delayed by a multiple of its minutes. For such a job, the
+  rule above is about the shorter multiples.
+- "Waits for" names just the jobs taken earlier that a job would clash with, or follow too soon, if
+  its delay were a minute shorter, or one multiple shorter if it's rounded. Every delayed job has at
+  least one, and no other job has any.
 - Fixed jobs get no delay, and no job is lost, altered or brought forward. Scheduling always ends.
-- The search for a meeting finds the first hundredth of a clash in which the crews overlap, if any.
-- The search for "Waits for" finds just the jobs above that are in the way a minute sooner, or
-  one multiple sooner if the delay is rounded, and there's one for every delay.
-- If the plan can't be read, or the reader finds a mistake, nothing is scheduled and the exit code
+- If the plan can't be read, or a mistake is found in it, nothing is scheduled and the exit code
   is 2. Any other plan is scheduled. Once its report is written, the code is 0 if no clash or broken
   follow line remains, and otherwise 1. It's 3 if the writing fails, other than by a closed pipe.
 
 Only tested:
 - Reading a plan, and noticing its mistakes. Generated plans are written out and read back, and each
-  word of each kind of line is made wrong in turn. So are line breaks, and names that look alike are
-  tried in pairs. Matching a follow line to its leader, and each reason to refuse one, have examples.
-  So do "round delay" lines, and each reason to refuse one.
+  word of each kind of line is made wrong in turn. Odd line breaks and names that look alike are
+  tried too. Follow lines and "round delay" lines are tested by examples, which cover finding the
+  leader, and each reason to refuse a line.
 - Where a clash is, the order of the broken follow lines, and printing the tables. The command's
   whole output is compared with a slow model's, on generated plans of up to six small jobs, with and
   without follow lines and rounding.
@@ -150,7 +151,8 @@ that a crew is on the road where its clash is placed. The command would stop, an
 answer. Tests try that on plans with the largest numbers.
 
 The time taken usually grows with the number of jobs times the number of moves and pauses in the
-plan. A thousand jobs with three pauses each, or fifty with 365, take under a second, even if each
-follows the last. That's only tested, and a plan that rules out its delays a few minutes at a time is
-slower. Every clash is listed, so a thousand jobs on one spot make half a million rows, and take
-about 250 MB. Drawing that many clashes on a chart of 1,000 rows takes most of a minute.
+plan. A thousand jobs with three pauses each, or fifty with 365, usually take under a second, even if
+each follows the last. That's only tested. It's slower where each small delay brings a new clash, as
+when crews keep coming near their neighbors: 200 such crews with 365 pauses each took 43 seconds.
+Every clash is listed, so a thousand jobs on one spot make half a million rows, and take about
+250 MB. Drawing that many clashes on a chart of 1,000 rows takes most of a minute.
