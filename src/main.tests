@@ -1100,3 +1100,123 @@ test "a second round line is refused" with scenarios {
     expect run_command("", input: given) == refusal(`line 8: the job's delay is already rounded`)
   })
 }
+
+test "a follow line that's joined to a name is refused" with scenarios {
+  given = """
+    gap 50 m
+    job Paving
+      priority 1
+      length 60 m
+      start 0 min at 0 m
+      finish 100 min at 1000 m
+    job Marking follow Paving by 60 min
+      priority 2
+      length 60 m
+      start 0 min at 0 m
+      finish 100 min at 1000 m
+    """
+
+  with_tool(() => {
+    expect run_command("", input: given)
+      == refusal("line 7: the job's name holds a follow line, which takes a line of its own")
+  })
+}
+
+test "a round line that's joined to a name is refused" with scenarios {
+  given = """
+    gap 50 m
+    job Paving
+      priority 1
+      length 60 m
+      start 0 min at 0 m
+      finish 100 min at 1000 m
+    job Marking round delay to 15 min
+      priority 2
+      length 60 m
+      start 0 min at 0 m
+      finish 100 min at 1000 m
+    """
+
+  with_tool(() => {
+    expect run_command("", input: given) == refusal(
+      "line 7: the job's name holds a \"round delay\" line, which takes a line of its own"
+    )
+  })
+}
+
+test "a comment that's joined to a name is refused" with scenarios {
+  given = """
+    gap 50 m
+    job Paving # north side
+      priority 1
+      length 60 m
+      start 0 min at 0 m
+      finish 100 min at 1000 m
+    """
+
+  with_tool(() => {
+    expect run_command("", input: given)
+      == refusal("line 2: the job's name holds a comment, which takes a line of its own")
+  })
+}
+
+test "a name may hold words that only resemble another line" with scenarios {
+  given = """
+    gap 50 m
+    job Gully #3
+      priority 1
+      length 60 m
+      start 0 min at 0 m
+      finish 100 min at 1000 m
+    job Barrier fixed
+      priority 2
+      length 60 m
+      start 0 min at 0 m
+      finish 100 min at 1000 m
+    job Signs to follow by hand
+      priority 3
+      length 60 m
+      start 0 min at 0 m
+      finish 100 min at 1000 m
+      follow Gully #3 by 60 min
+    """
+
+  expect_report(given, 0, """
+    Clashes as planned: 3
+    Job            With                     From min  To min  Where        What happens
+    Gully #3       Barrier fixed                0.00  100.00  0 to 1060 m  meet at 0.00
+    Gully #3       Signs to follow by hand      0.00  100.00  0 to 1060 m  meet at 0.00
+    Barrier fixed  Signs to follow by hand      0.00  100.00  0 to 1060 m  meet at 0.00
+
+    Out of order as planned: 1
+    Job                      Follows   Minutes too soon  Where
+    Signs to follow by hand  Gully #3                66  0 to 1060 m
+
+    Revised plan, in minutes:
+    Mark  Job                      Priority  Delay  Start  Finish  Waits for
+    A     Gully #3                        1      0      0     100
+    B     Barrier fixed                   2     11     11     111  Gully #3
+    C     Signs to follow by hand         3     66     66     166  Gully #3
+
+    Clashes that remain, between fixed jobs: none
+
+    Fixed jobs that remain out of order: none
+
+    Revised chart:
+         0         400       800 m
+    min .|---------|---------|------.
+      0 |++++AAA                    |
+     20 |  BBB++++AAA               |
+     40 |       BBB++++AAA          |
+     60 |CCCCC       BBB++++AAA     |
+     80 |   CCCCCCC       BBB++++AAA|
+    100 |        CCCCCCC       BBBBB|
+    120 |             CCCCCCC       |
+    140 |                  CCCCCCC  |
+    160 |                       CCCC|
+    180 '---------------------------'
+    A column is 40 m and a row is 20 min.
+    # is a clash. + is crews that share a cell, but don't clash there.
+
+    """)
+}
