@@ -1,4 +1,4 @@
-import ./model { Small, SmallJobs, leg }
+import ./model { Small, SmallFollows, SmallJobs, SmallUnit, leg }
 
 const paving = """
   # A comment, and a blank line.
@@ -379,4 +379,71 @@ test "a job can't have two round lines, even if they'd change nothing" {
   index = each(2, 7)  // The fixed job, and the other.
   lines = "round delay to {each(1, 15)} min\n{two_jobs[index]}\nround delay to {each(1, 15)} min"
   expect mistake_with(index, lines) == mistake(index + 3, "the job's delay is already rounded")
+}
+
+// Spaces that may be left between two words, with and without an invisible mark.
+const spaces: List<Text> = [" ", "\t  ", "\u{a0}", "\u{200b} \u{200e}"]
+
+test "a plan that has lost the line break after any statement is refused" (
+  small_jobs: SmallJobs,
+  units: [SmallUnit; 6],
+  small_follows: SmallFollows,
+) {
+  jobs = model.rounded(model.jobs(small_jobs), units)
+  text = model.plan_text(jobs, 5, model.follows(jobs, small_follows))
+  expect read(text) succeeds
+
+  lines = text.lines()
+  for at in 1..lines.size {
+    (before, after) = (lines[..at].join("\n"), lines[at..].join("\n"))
+    for space in spaces {
+      expect read(before + space + after) fails Mistake { .. }
+      expect read("{before}{space}# Note\n{after}") fails Mistake { .. }
+    }
+  }
+}
+
+// The rule for names, tried on every run of words.
+fn holds_another_line(words: [Str]) -> Bool {
+  for from in 0..words.size {
+    for to in from + 1..=words.size {
+      run = words[from..to]
+      if run is ["follow", _, .., "by", _, "min"] | ["round", "delay", "to", _, "min"] | ["#"] {
+        return true
+      }
+    }
+  }
+
+  false
+}
+
+test "a name is refused just if it holds a follow line, a round line or a comment" {
+  parts = ["", "follow", "by", "by x min", "round delay to", "x", "min", "#", "#3"]
+  (first, second) = (each(parts), each(parts))
+  for third in parts {
+    for fourth in parts {
+      name = "{first} {second} {third} {fourth}"
+      if name.is_blank() { continue }
+      expect mistake_with(6, "job {name}")?.line
+        == if holds_another_line(name.words().list()) { some(7) } else { none }
+    }
+  }
+}
+
+test "each word of a line in a name counts as it looks, and only if it's the whole word" {
+  words = each("follow Gas by 5 min", "round delay to 5 min", "#").words().list()
+  space = each(spaces)
+  for at, word in words {
+    is_any_word = word is "Gas" | "5"
+    for (typed, still_counts) in [
+      ("{word[..1]}\u{200b}{word[1..]}", true),
+      ("{word}s", is_any_word),
+      ("s{word}", is_any_word),
+      ("", false),
+    ] {
+      name = ["Signs", words[..at].join(space), typed, words[at + 1..].join(space), "north"]
+      expect mistake_with(6, "job " + name.join(space))?.line
+        == if still_counts { some(7) } else { none }
+    }
+  }
 }
