@@ -4,6 +4,9 @@
 - What if rounding a delay up puts the job in another's way? The ticket for "round delay" doesn't
   say. Rule 2 wins, so the job goes on to the first multiple that's clear. If it needs 10 minutes,
   rounds to 60, and would clash at 60, it gets 120.
+- Should a line that's joined to a name with no space at all be refused? The rule for names goes by
+  whole words and allows all other names, so `job Markingfollow Paving by 60 min` is accepted, and
+  follows nothing. That takes a lost line break before a line that isn't indented.
 
 ## Rules that must always hold
 1. No clash is missed, even one that begins and ends between two whole minutes, and no clash is
@@ -17,6 +20,8 @@
 7. No crew reaches any point too soon after its leader, even by a fraction of a minute, unless its
    job is fixed, and then that's reported.
 8. A job with a "round delay" line is only ever delayed by a multiple of its minutes.
+9. A follow line or a "round delay" line whose words are joined to a job's name is refused, and never
+   lost.
 
 ## Other rules that a user would notice
 - Exactly the gap is far enough, and a crew may start at the minute that another finishes.
@@ -28,6 +33,7 @@
   least a minute. The first mistake that's found ends the run.
 - A name has to be visible, and differ from the others by more than its kind of spaces, invisible
   marks or how an accent is encoded. Capitals count, and so do look-alike letters of other alphabets.
+- A comment runs to the end of its line, even if it holds the words of a statement.
 - Lines end with LF or CR LF. Any other line break in the middle of one is refused, even in a
   comment, since it could hide a job or a pause.
 - The limit of 1,000,000,000 keeps the arithmetic exact. Delays may take a job beyond it.

@@ -38,6 +38,16 @@ with `| head`, ends it quietly with 141.
 - A crew at 1000 m with a length of 60 m occupies 1000 to 1060 m, even while it pauses.
 - Numbers are whole, and at most 1,000,000,000. A comment takes a line of its own.
 
+### Names
+A name may be any words, and all the text after `job` is part of it, so `job Barrier fixed` doesn't
+make a job fixed. To catch a missing line break, a name is refused if it holds any of these, anywhere:
+- the word `follow`, one or more words, `by`, any one word, and `min`
+- the words `round delay to`, any one word, and `min`
+- a `#` that's a word by itself
+
+So `Gully #3` and `Signs to follow by hand` are allowed. The rule goes by how the name looks, as when
+names are compared for repeats.
+
 ## What it prints
 With `--height 10`, that plan gives:
 
@@ -138,7 +148,8 @@ Only tested:
 - Reading a plan, and noticing its mistakes. Generated plans are written out and read back, and each
   word of each kind of line is made wrong in turn. Odd line breaks and names that look alike are
   tried too. Follow lines and "round delay" lines are tested by examples, which cover finding the
-  leader, and each reason to refuse a line.
+  leader, and each reason to refuse a line. Generated plans have each line break replaced by a space
+  in turn, and the rule for names is compared with a plain version of it.
 - Where a clash is, the order of the broken follow lines, and printing the tables. The command's
   whole output is compared with a slow model's, on generated plans of up to six small jobs, with and
   without follow lines and rounding.
