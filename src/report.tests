@@ -125,3 +125,69 @@ test "at any size, a rounded delay is a multiple, brings no clash and is explain
   expect outcome.tables().count("crew") >= jobs.size
   expect outcome.chart(false, 12, 10).is_empty() == jobs.is_empty()
 }
+
+type NameCharacter = letter | comma | quote | space | no_break_space | zero_width | direction_mark
+type OddName = List<NameCharacter> where it.size <= 5
+type OddNames = List<OddName> where 1 <= it.size <= 4
+
+table typed(c: NameCharacter) -> Str {
+  :letter         => "a"
+  :comma          => ","
+  :quote          => "\""
+  :space          => " "
+  :no_break_space => "\u{a0}"
+  :zero_width     => "\u{200b}"
+  :direction_mark => "\u{200e}"
+}
+
+fn on_screen(text: Str) -> Text {
+  text.replace("\u{a0}", " ").replace("\u{200b}", "").replace("\u{200e}", "").trim()
+}
+
+// The printed "Waits for" of a job that waits for a fixed job of each name.
+fn waits_for_cell(names: [Text]) -> Text {
+  var jobs = List.filled_by(names.size, i => model.job(names[i], 0, 1, [(0, i), (1, i)]))
+  jobs.push(model.job("Last", 1, names.size, [(0, 0), (99, 0)]))
+  (_, some(rest)) = Outcome.of(Plan.new(0, jobs)).tables().cut_text(" 100  ")
+    else panic("the last job finishes at 100")
+  rest.lines()[0]
+}
+
+// Reads a list as a person would. Each name comes with whether it was in quotes.
+fn read_list(cell: Str) -> List<(Text, Bool)> {
+  var found = List<(Text, Bool)>()
+  var name = "", is_quoted = false, is_in_quotes = false
+  for c in "{on_screen(cell)},".chars {
+    if c == ',' and not is_in_quotes {
+      found.push((name.trim(), is_quoted))
+      name = ""
+      is_quoted = false
+    } else if c == '"' and (is_quoted or name.is_blank()) {
+      if is_quoted and not is_in_quotes { name.push('"') }  // It's the second of a pair.
+      is_quoted = true
+      is_in_quotes = not is_in_quotes
+    } else {
+      name.push_char(c)
+    }
+  }
+
+  found
+}
+
+test "\"Waits for\" reads back as the names that it lists, with no needless quotes" (
+  odd_names: OddNames,
+) {
+  // A plan can't have a blank name.
+  names = odd_names
+    .map(name => name.map(c => "{typed(c)}").join(""))
+    .filter(name => not on_screen(name).is_empty())
+  if names.is_empty() { return }
+
+  expect read_list(waits_for_cell(names))
+    == names.map(on_screen).map(name => (name, name.has(',') or name.starts_with("\"")))
+}
+
+test "a name that only looks as if it begins with a quote is quoted too" {
+  unseen = each("\u{200e}", "\u{200b}", "\u{a0}")
+  expect on_screen(waits_for_cell(["{unseen}\"a", "b\""])).replace(" ", "") == `"""a",b"`
+}
