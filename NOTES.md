@@ -22,6 +22,7 @@
 8. A job with a "round delay" line is only ever delayed by a multiple of its minutes.
 9. A follow line or a "round delay" line whose words are joined to a job's name is refused, and never
    lost.
+10. "Waits for" can be read as a list of names in only one way.
 
 ## Other rules that a user would notice
 - Exactly the gap is far enough, and a crew may start at the minute that another finishes.

@@ -83,6 +83,10 @@ Two crews *clash* if at any instant both are on the road with less than the gap 
 *meet* if they'd be on the same piece of it. "Waits for" names the jobs that would be in the way if
 the delay were a minute shorter. [A longer example](examples/mill-road.out) has four crews.
 
+In "Waits for", a name that holds a comma, or looks as if it begins with a double quote, is put in
+double quotes, and each of its own is doubled. So `6", 9" pipes` shows as `"6"", 9"" pipes"`, and
+`12" main` stays as it is. No quotes are added in other columns, or needed in follow lines.
+
 ## One job after another
 Anywhere among its lines, a job may name any number of *leaders*:
 
@@ -153,6 +157,8 @@ Only tested:
 - Where a clash is, the order of the broken follow lines, and printing the tables. The command's
   whole output is compared with a slow model's, on generated plans of up to six small jobs, with and
   without follow lines and rounding.
+- That "Waits for" can be read in only one way. It's printed and read back, for generated names
+  with commas, quotes, spaces and invisible marks.
 - The chart. Each cell and label is checked on such plans, and the letters on one of 107 jobs.
 - That the proofs' definitions of a clash and of "too soon" are the right ones. The model has its
   own, and they agree on those small plans.

@@ -202,6 +202,15 @@ fn expected_order(title: Str, bookings: [Booking], follows: [Follow]) -> Text? {
   "{title}: {rows.size - 1}\n" + unicode.format_table(rows, [:left, :left, :right])
 }
 
+// A name as "Waits for" has it.
+fn expected_entry(name: Text) -> Text {
+  if name[0] == '"' or name.contains(",") {
+    ["", name.split('"').list().join(`""`), ""].join(`"`)
+  } else {
+    name
+  }
+}
+
 fn expected_bookings(bookings: [Booking], follows: [Follow], gap: Int) -> Text {
   if bookings.is_empty() { return "Revised plan: no jobs\n" }
 
@@ -221,7 +230,7 @@ fn expected_bookings(bookings: [Booking], follows: [Follow], gap: Int) -> Text {
       "{delay}",
       "{minutes[0]}",
       "{minutes[minutes.size - 1]}",
-      if delay > 0 { in_the_way.join(", ") } else { "" },
+      if delay > 0 { in_the_way.map(expected_entry).join(", ") } else { "" },
     ])
   }
 
@@ -288,6 +297,17 @@ test "with round lines, the whole report and the exit code are the model's" (
 ) with scenarios {
   jobs = model.rounded(model.jobs(small_jobs), units)
   expect_the_models_report(jobs, model.follows(jobs, lines), gap, as_planned)
+}
+
+test "with commas and quotes in names, the whole report and the exit code are the model's" (
+  small_jobs: SmallJobs,
+  lines: SmallFollows,
+  gap: Tiny,
+) with scenarios {
+  names = [`a, b`, `"a"`, `a`, `b"`, `"a, b"`, `6",9"`]
+  var jobs = model.jobs(small_jobs)
+  for index in 0..jobs.size { jobs[index].name = names[index] }
+  expect_the_models_report(jobs, model.follows(jobs, lines), gap, false)
 }
 
 fn expect_report(plan_text: Str, exit_code: u8, stdout: Str) {

@@ -3,6 +3,7 @@
 import unicode
 import ./following
 import ./geometry { Leg, Length, Meters, Minute, Point, max_number }
+import ./naming { appearance }
 import ./plan { DelayUnit, Follow, Job, Plan, Priority, Rank }
 
 // `line` is none if the mistake is in the plan as a whole.
@@ -146,16 +147,6 @@ fn Draft.job(self) -> Job {
 // look like a statement, and never be read.
 fn is_line_break(c: Char) -> Bool {
   c is '\r' | '\u{b}' | '\u{c}' | '\u{85}' | '\u{2028}' | '\u{2029}'
-}
-
-// What a reader of the report sees of a name, however it was typed.
-fn appearance(name: Str) -> Text {
-  var visible = ""
-  for c in unicode.format_table([[name]], []).chars {
-    if not unicode.is_default_ignorable(c) { visible.push_char(c) }
-  }
-
-  unicode.nfc(unicode.words(visible).join(" "))
 }
 
 fn holds_follow_line(words: [Str]) -> Bool {

@@ -5,6 +5,7 @@ import ./breaches { Breach }
 import ./chart { Cells }
 import ./clashes { Clash }
 import ./geometry { Meters, steps_per_minute }
+import ./naming
 import ./plan { Follow, Plan }
 import ./schedule { Booking, jobs_clash }
 
@@ -171,7 +172,7 @@ fn booking_table(bookings: [Booking], follows: [Follow], gap: Meters) -> Text {
       "{booking.delay}",
       "{booking.job.start().minute + booking.delay}",
       "{booking.job.finish().minute + booking.delay}",
-      schedule.waits_for(bookings, index, follows, gap).join(", "),
+      naming.list(schedule.waits_for(bookings, index, follows, gap)),
     ])
   }
 

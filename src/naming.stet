@@ -1,0 +1,26 @@
+// How jobs' names look to a reader of the report.
+
+import unicode
+
+// What a reader sees of a name, however it was typed.
+pub fn appearance(name: Str) -> Text {
+  var visible = ""
+  for c in unicode.format_table([[name]], []).chars {
+    if not unicode.is_default_ignorable(c) { visible.push_char(c) }
+  }
+
+  unicode.nfc(unicode.words(visible).join(" "))
+}
+
+// Joins names with commas, so that the list can be read in only one way.
+pub fn list(names: [Text]) -> Text {
+  names.map(name => if needs_quotes(name) { quoted(name) } else { name }).join(", ")
+}
+
+// A quote after a space or an invisible mark would still be taken for the start of the name. Few
+// names have a quote at all, and that's much quicker to find out than their appearance.
+fn needs_quotes(name: Str) -> Bool {
+  name.has(',') or (name.has('"') and appearance(name).starts_with(`"`))
+}
+
+fn quoted(name: Str) -> Text { `"` + name.replace(`"`, `""`) + `"` }
