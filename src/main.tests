@@ -1355,3 +1355,39 @@ test "a quoted name has its own quotes doubled, and one further in needs no quot
 
     """)
 }
+
+test "a name that's only a blank Braille pattern is refused" with scenarios {
+  given = """
+    gap 50 m
+    job \u{2800}
+      fixed
+      length 60 m
+      start 0 min at 0 m
+      finish 100 min at 1000 m
+    """
+
+  with_tool(() => {
+    expect run_command("", input: given) == refusal(`line 2: expected "job NAME"`)
+  })
+}
+
+test "a name can't be used again with a blank Braille pattern for its space" with scenarios {
+  given = """
+    gap 50 m
+    job Gas main
+      fixed
+      length 60 m
+      start 0 min at 0 m
+      finish 100 min at 0 m
+    job Gas\u{2800}main
+      fixed
+      length 60 m
+      start 0 min at 500 m
+      finish 100 min at 500 m
+    """
+
+  with_tool(() => {
+    expect run_command("", input: given)
+      == refusal("line 7: there's already a job called \"Gas\u{2800}main\"")
+  })
+}
