@@ -238,6 +238,7 @@ table NamePiece    | typed: Str | seen: Str {
   accent_added     | "e\u{301}" | "é"
   space            | " "        | " "
   no_break_space   | "\u{a0}"   | " "
+  braille_blank    | "\u{2800}" | " "
   zero_width_space | "\u{200b}" | ""
   direction_mark   | "\u{200e}" | ""
   bell             | "\u{7}"    | "\u{fffd}"
@@ -445,5 +446,30 @@ test "each word of a line in a name counts as it looks, and only if it's the who
       expect mistake_with(6, "job " + name.join(space))?.line
         == if still_counts { some(7) } else { none }
     }
+  }
+}
+
+// Every character that README.md counts as a space.
+const every_space = "\t \u{a0}\u{1680}\u{2000}\u{2001}\u{2002}\u{2003}\u{2004}\u{2005}\u{2006}"
+  + "\u{2007}\u{2008}\u{2009}\u{200a}\u{202f}\u{205f}\u{2800}\u{3000}"
+
+test "each kind of space counts as a plain one, wherever a name is checked or matched" {
+  space = "{each(every_space.char_list())}"
+  expect mistake_with(6, "job {space}\u{200b}{space}") == mistake(7, `expected "job NAME"`)
+
+  plan_text = two_jobs.join("\n").replace("job Gas", "job Gas main")
+  name = each("Gas_main", "_Gas _ main_").replace("_", space)
+  expect read("{plan_text}\n" + standing(name, "fixed", 0)) fails Mistake { line: some(13), .. }
+  expect read("{plan_text}\nfollow {name} by 5 min").follows.size == 1
+  expect read(plan_text.replace("Gas main", name) + "\nfollow Gas main by 5 min").follows.size == 1
+
+  for line in ["follow Gas by 5 min", "round delay to 5 min", "# north"] {
+    expect mistake_with(6, "job " + "Drainage {line}".replace(" ", space))?.line == 7
+  }
+}
+
+test "any other Braille pattern can be seen" {
+  for code in 0x2801..=0x28ff {
+    expect mistake_with(6, "job {Char.of(u32(code)) else panic("it's a character")}") is none
   }
 }

@@ -141,7 +141,8 @@ table typed(c: NameCharacter) -> Str {
 }
 
 fn on_screen(text: Str) -> Text {
-  text.replace("\u{a0}", " ").replace("\u{200b}", "").replace("\u{200e}", "").trim()
+  spaced = text.replace("\u{a0}", " ").replace("\u{2800}", " ")
+  spaced.replace("\u{200b}", "").replace("\u{200e}", "").trim()
 }
 
 // The printed "Waits for" of a job that waits for a fixed job of each name.
@@ -188,6 +189,6 @@ test "\"Waits for\" reads back as the names that it lists, with no needless quot
 }
 
 test "a name that only looks as if it begins with a quote is quoted too" {
-  unseen = each("\u{200e}", "\u{200b}", "\u{a0}")
+  unseen = each("\u{200e}", "\u{200b}", "\u{a0}", "\u{2800}")
   expect on_screen(waits_for_cell(["{unseen}\"a", "b\""])).replace(" ", "") == `"""a",b"`
 }
