@@ -32,8 +32,8 @@
 - A crew may turn back or change speed at a pause, and a pause may take no time.
 - The gap comes before the first job. Names are unique, a length is at least 1 m, and a job lasts at
   least a minute. The first mistake that's found ends the run.
-- A name has to be visible, and differ from the others by more than its kind of spaces, invisible
-  marks or how an accent is encoded. Capitals count, and so do look-alike letters of other alphabets.
+- Names that differ only in how an accent is encoded are the same. Capitals count, and so do
+  look-alike letters of other alphabets.
 - A comment runs to the end of its line, even if it holds the words of a statement.
 - Lines end with LF or CR LF. Any other line break in the middle of one is refused, even in a
   comment, since it could hide a job or a pause.

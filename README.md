@@ -45,8 +45,16 @@ make a job fixed. To catch a missing line break, a name is refused if it holds a
 - the words `round delay to`, any one word, and `min`
 - a `#` that's a word by itself
 
-So `Gully #3` and `Signs to follow by hand` are allowed. The rule goes by how the name looks, as when
-names are compared for repeats.
+So `Gully #3` and `Signs to follow by hand` are allowed.
+
+A name also can't be blank, or repeat another. These rules, and finding a leader, go by how a name
+looks, and count these characters as blank:
+- Spaces: the tab, U+0020, U+00A0, U+1680, U+2000 to U+200A, U+202F, U+205F, U+3000, and U+2800, the
+  blank Braille pattern. Any run of them is one space, or nothing at either end of the name.
+- Invisible marks, which are ignored: Unicode's "default ignorable" characters, such as the zero-width
+  space, except U+202A to U+202E and U+2066 to U+2069, which are printed as U+FFFD.
+
+Fonts differ, so other characters may still look blank, or alike.
 
 ## What it prints
 With `--height 10`, that plan gives:
@@ -150,10 +158,10 @@ These are proved for every plan, and for every fraction of a minute or a meter:
 
 Only tested:
 - Reading a plan, and noticing its mistakes. Generated plans are written out and read back, and each
-  word of each kind of line is made wrong in turn. Odd line breaks and names that look alike are
-  tried too. Follow lines and "round delay" lines are tested by examples, which cover finding the
-  leader, and each reason to refuse a line. Generated plans have each line break replaced by a space
-  in turn, and the rule for names is compared with a plain version of it.
+  word of each kind of line is made wrong in turn. Odd line breaks, each kind of space and names that
+  look alike are tried too. Follow lines and "round delay" lines are tested by examples, which cover
+  finding the leader, and each reason to refuse a line. Generated plans have each line break replaced
+  by a space in turn, and the rule for names is compared with a plain version of it.
 - Where a clash is, the order of the broken follow lines, and printing the tables. The command's
   whole output is compared with a slow model's, on generated plans of up to six small jobs, with and
   without follow lines and rounding.

@@ -2,11 +2,15 @@
 
 import unicode
 
+// Unicode calls this a symbol, but it looks like a space.
+const blank_braille: Char = '\u{2800}'
+
 // What a reader sees of a name, however it was typed.
 pub fn appearance(name: Str) -> Text {
   var visible = ""
   for c in unicode.format_table([[name]], []).chars {
-    if not unicode.is_default_ignorable(c) { visible.push_char(c) }
+    if unicode.is_default_ignorable(c) { continue }
+    visible.push_char(if c == blank_braille { ' ' } else { c })
   }
 
   unicode.nfc(unicode.words(visible).join(" "))
