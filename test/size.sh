@@ -163,3 +163,11 @@ awk 'BEGIN {
   print "finish 3000000 min at 2000 m"
 }' | run_in_time "every hour is taken"
 expect_line ' Rounded +1 +3000000 +3000000 +6000000 +Hourly$'
+
+# A name of 600,000 words has a "follow" and a "by" in every three, but no "min", so it's allowed.
+awk 'BEGIN {
+  printf "gap 0 m\njob"
+  for (n = 0; n < 200000; n++) printf " follow x by"
+  print "\nfixed\nlength 1 m\nstart 0 min at 0 m\nfinish 1 min at 0 m"
+}' | run_in_time "a long name"
+expect_line ' follow x by +fixed +0 +0 +1$'
