@@ -1,9 +1,6 @@
 # Notes
 
 ## Open questions about the spec
-- What if rounding a delay up puts the job in another's way? The ticket for "round delay" doesn't
-  say. Rule 2 wins, so the job goes on to the first multiple that's clear. If it needs 10 minutes,
-  rounds to 60, and would clash at 60, it gets 120.
 - Should a line that's joined to a name with no space at all be refused? The rule for names goes by
   whole words and allows all other names, so `job Markingfollow Paving by 60 min` is accepted, and
   follows nothing. That takes a lost line break before a line that isn't indented.
