@@ -45,7 +45,10 @@ make a job fixed. To catch a missing line break, a name is refused if it holds a
 - the words `round delay to`, any one word, and `min`
 - a `#` that's a word by itself
 
-So `Gully #3` and `Signs to follow by hand` are allowed.
+So `Gully #3` and `Signs to follow by hand` are allowed. The rule goes by whole words, and is only
+for names. A line that's joined to a name with no space at all, as in
+`job Markingfollow Paving by 60 min`, stays part of the name, and a line that's joined to a comment
+stays part of the comment. Neither is refused, and the joined line has no effect.
 
 A name also can't be blank, or repeat another. These rules, and finding a leader, go by how a name
 looks, and count these characters as blank:
