@@ -317,6 +317,10 @@ fn expect_report(plan_text: Str, exit_code: u8, stdout: Str) {
   })
 }
 
+fn expect_refusal(plan_text: Str, message: Str) {
+  with_tool(() => { expect run_command("", input: plan_text) == refusal(message) })
+}
+
 test "each job follows the one before, whichever way it goes" with scenarios {
   given = """
     gap 50 m
@@ -705,10 +709,7 @@ test "a leader with a lower priority is refused" with scenarios {
       finish 270 min at 2000 m
     """
 
-  with_tool(() => {
-    expect run_command("", input: given)
-      == refusal(`line 5: the leader "Drainage" needs the higher priority`)
-  })
+  expect_refusal(given, `line 5: the leader "Drainage" needs the higher priority`)
 }
 
 test "a leader that only touches the job's road is refused" with scenarios {
@@ -727,9 +728,7 @@ test "a leader that only touches the job's road is refused" with scenarios {
       follow Paving by 60 min
     """
 
-  with_tool(() => {
-    expect run_command("", input: given) == refusal(`line 12: the job shares no road with "Paving"`)
-  })
+  expect_refusal(given, `line 12: the job shares no road with "Paving"`)
 }
 
 test "a delay is rounded up to a quarter hour" with scenarios {
@@ -1098,10 +1097,7 @@ test "rounding to 0 minutes is refused" with scenarios {
       finish 30 min at 0 m
     """
 
-  with_tool(() => {
-    expect run_command("", input: given)
-      == refusal(`line 4: "0" isn't a whole number from 1 to 1000000000`)
-  })
+  expect_refusal(given, `line 4: "0" isn't a whole number from 1 to 1000000000`)
 }
 
 test "a second round line is refused" with scenarios {
@@ -1116,9 +1112,7 @@ test "a second round line is refused" with scenarios {
       round delay to 15 min
     """
 
-  with_tool(() => {
-    expect run_command("", input: given) == refusal(`line 8: the job's delay is already rounded`)
-  })
+  expect_refusal(given, `line 8: the job's delay is already rounded`)
 }
 
 test "a follow line that's joined to a name is refused" with scenarios {
@@ -1136,10 +1130,7 @@ test "a follow line that's joined to a name is refused" with scenarios {
       finish 100 min at 1000 m
     """
 
-  with_tool(() => {
-    expect run_command("", input: given)
-      == refusal("line 7: the job's name holds a follow line, which takes a line of its own")
-  })
+  expect_refusal(given, "line 7: the job's name holds a follow line, which takes a line of its own")
 }
 
 test "a round line that's joined to a name is refused" with scenarios {
@@ -1157,11 +1148,10 @@ test "a round line that's joined to a name is refused" with scenarios {
       finish 100 min at 1000 m
     """
 
-  with_tool(() => {
-    expect run_command("", input: given) == refusal(
-      "line 7: the job's name holds a \"round delay\" line, which takes a line of its own"
-    )
-  })
+  expect_refusal(
+    given,
+    "line 7: the job's name holds a \"round delay\" line, which takes a line of its own",
+  )
 }
 
 test "a comment that's joined to a name is refused" with scenarios {
@@ -1174,10 +1164,7 @@ test "a comment that's joined to a name is refused" with scenarios {
       finish 100 min at 1000 m
     """
 
-  with_tool(() => {
-    expect run_command("", input: given)
-      == refusal("line 2: the job's name holds a comment, which takes a line of its own")
-  })
+  expect_refusal(given, "line 2: the job's name holds a comment, which takes a line of its own")
 }
 
 test "a name may hold words that only resemble another line" with scenarios {
@@ -1366,9 +1353,7 @@ test "a name that's only a blank Braille pattern is refused" with scenarios {
       finish 100 min at 1000 m
     """
 
-  with_tool(() => {
-    expect run_command("", input: given) == refusal(`line 2: expected "job NAME"`)
-  })
+  expect_refusal(given, `line 2: expected "job NAME"`)
 }
 
 test "a name can't be used again with a blank Braille pattern for its space" with scenarios {
@@ -1386,8 +1371,5 @@ test "a name can't be used again with a blank Braille pattern for its space" wit
       finish 100 min at 500 m
     """
 
-  with_tool(() => {
-    expect run_command("", input: given)
-      == refusal("line 7: there's already a job called \"Gas\u{2800}main\"")
-  })
+  expect_refusal(given, "line 7: there's already a job called \"Gas\u{2800}main\"")
 }
