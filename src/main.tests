@@ -1,10 +1,9 @@
-// These tests run the real main on a simulated machine.
-import unicode
+// The command itself: its input, options and exit codes. These tests run the real main on a
+// simulated machine, and so do those in cases/, which try whole plans, with a file for each
+// subject.
+
 import server/scenarios { CommandResult, run_command, start_command }
-import ./clashes { Clash }
-import ./model { SmallFollows, SmallJobs, SmallUnit, Tiny }
-import ./plan { Follow, Job }
-import ./schedule { Booking }
+import ./model
 
 const mill_road: Str = embed "../examples/mill-road.plan"
 const mill_road_report: Str = embed "../examples/mill-road.out"
@@ -29,7 +28,7 @@ const fixed_clash = """
     finish 1 min at 0 m
   """
 
-fn with_tool(scene: fn()) {
+pub fn with_tool(scene: fn()) {
   scenarios.run(main, autostart: false, files: [("mill-road.plan", mill_road)], scene)
 }
 
@@ -153,161 +152,6 @@ test "a reader that goes away ends the tool with 141" with scenarios {
     process.close_output()
     expect process.wait_for_exit(1m) == 141
   })
-}
-
-fn minutes_text(step: Int) -> Text { (F64(step) / 100.0).to_fixed(2) }
-
-fn expected_clashes(title: Str, found: [Clash], bookings: [Booking]) -> Text {
-  if found.is_empty() { return "{title}: none\n" }
-
-  var rows: List<List<Text>> = [["Job", "With", "From min", "To min", "Where", "What happens"]]
-  for clash in found {
-    (low, high) = model.place(clash, bookings, clash.steps.first, clash.steps.last)
-      else panic("a clash has a place")
-    rows.push([
-      bookings[clash.upper].job.name,
-      bookings[clash.lower].job.name,
-      minutes_text(clash.steps.first),
-      minutes_text(clash.steps.last + 1),
-      "{low} to {high} m",
-      model.meeting(clash, bookings).map(step => "meet at {minutes_text(step)}") else "too close",
-    ])
-  }
-
-  "{title}: {found.size}\n" + unicode.format_table(rows, [:left, :left, :right, :right])
-}
-
-// The rows for the follow lines that are broken.
-fn broken_lines(bookings: [Booking], follows: [Follow]) -> List<List<Text>> {
-  var rows = List<List<Text>>()
-  for follower, behind in bookings {
-    for leader, ahead in bookings {
-      line = follows.first_where(each => each.follower == follower and each.leader == leader)
-        else continue
-      (low, high) = model.place_too_soon(ahead, behind, line.minutes) else continue
-      minutes = model.minutes_too_soon(ahead, behind, line.minutes)
-      rows.push([behind.job.name, ahead.job.name, "{minutes}", "{low} to {high} m"])
-    }
-  }
-
-  rows
-}
-
-fn expected_order(title: Str, bookings: [Booking], follows: [Follow]) -> Text? {
-  if follows.is_empty() { return none }
-  var rows = broken_lines(bookings, follows)
-  if rows.is_empty() { return "{title}: none\n" }
-
-  rows.insert(0, ["Job", "Follows", "Minutes too soon", "Where"])
-  "{title}: {rows.size - 1}\n" + unicode.format_table(rows, [:left, :left, :right])
-}
-
-// A name as "Waits for" has it.
-fn expected_entry(name: Text) -> Text {
-  if name[0] == '"' or name.contains(",") {
-    ["", name.split('"').list().join(`""`), ""].join(`"`)
-  } else {
-    name
-  }
-}
-
-fn expected_bookings(bookings: [Booking], follows: [Follow], gap: Int) -> Text {
-  if bookings.is_empty() { return "Revised plan: no jobs\n" }
-
-  var rows: List<List<Text>> = [
-    ["Mark", "Job", "Priority", "Delay", "Start", "Finish", "Waits for"],
-  ]
-  for index, booking in bookings {
-    Booking { job, delay } = booking
-    minutes = job.legs.flat_map(leg => [leg.start.minute + delay, leg.end.minute + delay])
-    sooner = Booking { job, delay: delay - job.delay_unit }
-    in_the_way = model.in_the_way(bookings[..index], sooner, follows, gap)
-
-    rows.push([
-      "ABCDEF"[index..index + 1],
-      job.name,
-      if job.priority is :ranked(rank) { "{rank}" } else { "fixed" },
-      "{delay}",
-      "{minutes[0]}",
-      "{minutes[minutes.size - 1]}",
-      if delay > 0 { in_the_way.map(expected_entry).join(", ") } else { "" },
-    ])
-  }
-
-  "Revised plan, in minutes:\n"
-    + unicode.format_table(rows, [:left, :left, :right, :right, :right, :right])
-}
-
-// chart.tests checks how a chart is drawn, so this only checks what it's drawn from.
-fn expect_the_models_report(jobs: [Job], follows: [Follow], gap: Int, as_planned: Bool) {
-  revised = model.revise(jobs, gap, follows)
-  planned = revised.map(booking => Booking { job: booking.job, delay: 0 })
-  planned_clashes = model.all_clashes(planned, gap)
-  remaining = model.all_clashes(revised, gap)
-
-  var expected = [
-    some(expected_clashes("Clashes as planned", planned_clashes, planned)),
-    expected_order("Out of order as planned", planned, follows),
-    expected_bookings(revised, follows, gap),
-    expected_clashes("Clashes that remain, between fixed jobs", remaining, revised),
-    expected_order("Fixed jobs that remain out of order", revised, follows),
-  ]
-    .filter_map(text => text)
-    .join("\n")
-  if as_planned {
-    if chart.draw(planned, planned_clashes, 20, 12) is some(text) {
-      expected += "\nChart as planned:\n{text}"
-    }
-  } else if chart.draw(revised, remaining, 20, 12) is some(text) {
-    expected += "\nRevised chart:\n{text}"
-  }
-
-  is_clear = remaining.is_empty() and broken_lines(revised, follows).is_empty()
-  with_tool(() => {
-    options = "--width 20 --height 12" + if as_planned { " --as-planned" } else { "" }
-    expect run_command(options, input: model.plan_text(jobs, gap, follows))
-      == CommandResult { exit_code: if is_clear { 0 } else { 1 }, stdout: expected }
-  })
-}
-
-test "the whole report and the exit code are the model's" (
-  small_jobs: SmallJobs,
-  gap: Tiny,
-  as_planned: Bool,
-) with scenarios {
-  expect_the_models_report(model.jobs(small_jobs), [], gap, as_planned)
-}
-
-test "with follow lines, the whole report and the exit code are the model's" (
-  small_jobs: SmallJobs,
-  lines: SmallFollows,
-  gap: Tiny,
-  as_planned: Bool,
-) with scenarios {
-  jobs = model.jobs(small_jobs)
-  expect_the_models_report(jobs, model.follows(jobs, lines), gap, as_planned)
-}
-
-test "with round lines, the whole report and the exit code are the model's" (
-  small_jobs: SmallJobs,
-  units: [SmallUnit; 6],
-  lines: SmallFollows,
-  gap: Tiny,
-  as_planned: Bool,
-) with scenarios {
-  jobs = model.rounded(model.jobs(small_jobs), units)
-  expect_the_models_report(jobs, model.follows(jobs, lines), gap, as_planned)
-}
-
-test "with commas and quotes in names, the whole report and the exit code are the model's" (
-  small_jobs: SmallJobs,
-  lines: SmallFollows,
-  gap: Tiny,
-) with scenarios {
-  names = [`a, b`, `"a"`, `a`, `b"`, `"a, b"`, `6",9"`]
-  var jobs = model.jobs(small_jobs)
-  for index in 0..jobs.size { jobs[index].name = names[index] }
-  expect_the_models_report(jobs, model.follows(jobs, lines), gap, false)
 }
 
 fn expect_report(plan_text: Str, exit_code: u8, stdout: Str) {
