@@ -69,7 +69,8 @@ test "a chart has up to 72 columns and 40 rows, unless it's told otherwise" with
 
 test "a plan may have no jobs" with scenarios {
   with_tool(() => {
-    expect run_command("", input: "gap 5 m") == CommandResult {
+    given = each("gap 5 m", "# Nothing is booked yet.\ngap 50 m\n")
+    expect run_command("", input: given) == CommandResult {
       stdout: """
         Clashes as planned: none
 

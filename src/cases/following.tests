@@ -412,3 +412,41 @@ test "a leader that only touches the job's road is refused" with scenarios {
 
   expect_refusal(given, `line 12: the job shares no road with "Paving"`)
 }
+
+test "a job that's incomplete is reported before an earlier line's unknown leader" with scenarios {
+  given = """
+    gap 10 m
+    job Marking
+      priority 2
+      length 10 m
+      start 0 min at 0 m
+      finish 10 min at 0 m
+      follow Pavng by 5 min
+    job Paving
+      priority 1
+      length 10 m
+      start 0 min at 0 m
+    """
+
+  expect_refusal(given, `line 8: the job "Paving" needs a finish`)
+}
+
+test "of two follow lines with mistakes, the one that's written first is reported" with scenarios {
+  given = """
+    gap 10 m
+    job Marking
+      priority 2
+      length 10 m
+      start 0 min at 0 m
+      finish 10 min at 0 m
+      follow Pavng by 5 min
+    job Paving
+      priority 1
+      length 10 m
+      start 0 min at 0 m
+      finish 10 min at 0 m
+      follow Paving by 5 min
+    """
+
+  expect_refusal(given, `line 7: there's no job called "Pavng"`)
+}

@@ -116,6 +116,51 @@ test "a name may hold words that only resemble another line" with scenarios {
     """)
 }
 
+test "a line that's joined with no space at all stays part of the name" with scenarios {
+  given = """
+    gap 50 m
+    job Paving
+      priority 1
+      length 60 m
+      start 0 min at 0 m
+      finish 100 min at 1000 m
+    job Markingfollow Paving by 60 min
+      priority 2
+      length 60 m
+      start 0 min at 0 m
+      finish 100 min at 1000 m
+    """
+
+  expect_report(given, 0, """
+    Clashes as planned: 1
+    Job     With                            From min  To min  Where        What happens
+    Paving  Markingfollow Paving by 60 min      0.00  100.00  0 to 1060 m  meet at 0.00
+
+    Revised plan, in minutes:
+    Mark  Job                             Priority  Delay  Start  Finish  Waits for
+    A     Paving                                 1      0      0     100
+    B     Markingfollow Paving by 60 min         2     11     11     111  Paving
+
+    Clashes that remain, between fixed jobs: none
+
+    Revised chart:
+         0         400       800 m
+    min .|---------|---------|------.
+      0 |+++AAA                     |
+     15 | BB++++AA                  |
+     30 |    BBB+++AAA              |
+     45 |        BBB+++AAA          |
+     60 |            BBB+++AAA      |
+     75 |                BB++++AA   |
+     90 |                   BBB+++AA|
+    105 |                       BBBB|
+    120 '---------------------------'
+    A column is 40 m and a row is 15 min.
+    # is a clash. + is crews that share a cell, but don't clash there.
+
+    """)
+}
+
 test "a name with a comma is quoted where a job waits for it, and nowhere else" with scenarios {
   given = """
     gap 50 m
@@ -260,4 +305,59 @@ test "a name can't be used again with a blank Braille pattern for its space" wit
     """
 
   expect_refusal(given, "line 7: there's already a job called \"Gas\u{2800}main\"")
+}
+
+test "a leader is found by how its name looks, in a file from Windows" with scenarios {
+  given = """
+    gap 20 m
+    job Marking
+      priority 2
+      length 10 m
+      follow Cafe\u{301}\u{a0}corner by 30 min
+      start 0 min at 0 m
+      finish 20 min at 200 m
+    job Caf\u{e9} corner
+      priority 1
+      length 50 m
+      start 0 min at 0 m
+      finish 60 min at 200 m
+
+    """
+
+  expect_report("\u{feff}" + given.replace("\n", "\r\n"), 0, """
+    Clashes as planned: 1
+    Job          With     From min  To min  Where      What happens
+    Café corner  Marking      0.00   10.50  0 to 85 m  meet at 0.00
+
+    Out of order as planned: 1
+    Job      Follows      Minutes too soon  Where
+    Marking  Café corner                71  0 to 210 m
+
+    Revised plan, in minutes:
+    Mark  Job          Priority  Delay  Start  Finish  Waits for
+    A     Café corner         1      0      0      60
+    B     Marking             2     71     71      91  Café corner
+
+    Clashes that remain, between fixed jobs: none
+
+    Fixed jobs that remain out of order: none
+
+    Revised chart:
+         0         100       200 m
+    min .|---------|---------|----.
+      0 |AAAAAAAAA                |
+     10 |   AAAAAAAAA             |
+     20 |      AAAAAAAAA          |
+     30 |          AAAAAAAAA      |
+     40 |             AAAAAAAAA   |
+     50 |                AAAAAAAAA|
+     60 |                         |
+     70 |BBBBBBBBBB               |
+     80 |         BBBBBBBBBBB     |
+     90 |                   BB    |
+    100 '-------------------------'
+    A column is 10 m and a row is 10 min.
+    # is a clash. + is crews that share a cell, but don't clash there.
+
+    """)
 }

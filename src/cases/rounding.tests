@@ -236,6 +236,60 @@ test "later jobs go by the rounded delay, and may use the time that it leaves fr
     """)
 }
 
+test "a job that would clash at the next multiple goes on to the first that's clear"
+    with scenarios {
+  given = """
+    gap 10 m
+    job Gas main
+      fixed
+      length 100 m
+      start 0 min at 0 m
+      finish 10 min at 0 m
+    job Survey
+      fixed
+      length 100 m
+      start 60 min at 0 m
+      finish 70 min at 0 m
+    job Patching
+      priority 1
+      length 100 m
+      start 0 min at 0 m
+      finish 10 min at 0 m
+      round delay to 60 min
+    """
+
+  expect_report(given, 0, """
+    Clashes as planned: 1
+    Job       With      From min  To min  Where       What happens
+    Gas main  Patching      0.00   10.00  0 to 100 m  meet at 0.00
+
+    Revised plan, in minutes:
+    Mark  Job       Priority  Delay  Start  Finish  Waits for
+    A     Gas main     fixed      0      0      10
+    B     Survey       fixed      0     60      70
+    C     Patching         1    120    120     130  Survey
+
+    Clashes that remain, between fixed jobs: none
+
+    Revised chart:
+         0         40        80 m
+    min .|---------|---------|----.
+      0 |AAAAAAAAAAAAAAAAAAAAAAAAA|
+     15 |                         |
+     30 |                         |
+     45 |                         |
+     60 |BBBBBBBBBBBBBBBBBBBBBBBBB|
+     75 |                         |
+     90 |                         |
+    105 |                         |
+    120 |CCCCCCCCCCCCCCCCCCCCCCCCC|
+    135 '-------------------------'
+    A column is 4 m and a row is 15 min.
+    # is a clash. + is crews that share a cell, but don't clash there.
+
+    """)
+}
+
 test "a rounded job waits for what's in its way one multiple sooner" with scenarios {
   given = """
     gap 10 m
