@@ -1,9 +1,10 @@
 // Draws the crews as text, with distance across and time down.
 
 import ./clashes { Clash }
-import ./geometry { steps_per_minute }
+import ./geometry { meters_of, steps_per_minute }
 import ./schedule { Booking }
 import ./spans { Span }
+import ./stretches { Stretch }
 
 // The most columns or rows that a chart may take.
 pub type Cells = Int where 10 <= it <= 1000
@@ -21,13 +22,13 @@ pub fn mark(index: Size) -> Ascii { marks[index % marks.size] }
 type Axis { origin: Int, scale: Int, size: Int }
 
 // Returns the finest axis with a round scale that fits `extent` into `most` cells.
-fn Axis.fitting(extent: Span, most: Cells) -> Axis {
+fn Axis.fitting(extent: Stretch, most: Cells) -> Axis {
   var magnitude = 1
   loop {
     for tenths in [10, 15, 20, 25, 30, 40, 50, 60, 80] {
       scale = magnitude * tenths / 10
-      origin = extent.first.round_down(scale)
-      size = (extent.last - origin).ceil_div(scale)
+      origin = extent.from.round_down(scale)
+      size = (extent.to - origin).ceil_div(scale)
       if size <= most { return Axis { origin, scale, size } }
     }
 
@@ -38,22 +39,18 @@ fn Axis.fitting(extent: Span, most: Cells) -> Axis {
 fn Axis.start_of(self, cell: Int) -> Int { @origin + cell * @scale }
 
 // The cells that a stretch touches. A stretch with no length still gets one.
-fn Axis.cells(self, stretch: Span) -> Span {
-  first = (stretch.first - @origin) / @scale
-  Span { first, last: max(first, (stretch.last - @origin).ceil_div(@scale) - 1) }
+fn Axis.cells(self, stretch: Stretch) -> Span {
+  first = (stretch.from - @origin) / @scale
+  Span { first, last: max(first, (stretch.to - @origin).ceil_div(@scale) - 1) }
 }
 
 // The minutes and the meters between which all the work is done.
-fn extents(bookings: [Booking]) -> (Span, Span)? {
-  var found: (Span, Span)? = none
+fn extents(bookings: [Booking]) -> (Stretch, Stretch)? {
+  var found: (Stretch, Stretch)? = none
   for booking in bookings {
     for leg in booking.job.legs {
-      time = Span { first: leg.start.minute + booking.delay, last: leg.end.minute + booking.delay }
-      road = Span {
-        first: min(leg.start.meter, leg.end.meter),
-        last: max(leg.start.meter, leg.end.meter) + leg.length,
-      }
-
+      time = Stretch { from: leg.start.minute + booking.delay, to: leg.end.minute + booking.delay }
+      road = Stretch.covering(meters_of(leg))
       (all_time, all_road) = found else (time, road)
       found = (all_time.hull(time), all_road.hull(road))
     }

@@ -50,13 +50,13 @@ test "a small job still shows beside the largest" {
 }
 
 test "an axis takes the finest round scale that fits" {
-  expect Axis.fitting(Span { first: 0, last: 200 }, 10) == Axis { origin: 0, scale: 20, size: 10 }
-  expect Axis.fitting(Span { first: 30, last: 230 }, 10) == Axis { origin: 25, scale: 25, size: 9 }
+  expect Axis.fitting(Stretch { from: 0, to: 200 }, 10) == Axis { origin: 0, scale: 20, size: 10 }
+  expect Axis.fitting(Stretch { from: 30, to: 230 }, 10) == Axis { origin: 25, scale: 25, size: 9 }
 }
 
 test "an axis has every round scale" {
   for scale in [1, 2, 3, 4, 5, 6, 8, 10, 15, 20, 25, 30, 40, 50, 60, 80, 100, 150] {
-    expect Axis.fitting(Span { first: 0, last: 10 * scale }, 10).scale == scale
+    expect Axis.fitting(Stretch { from: 0, to: 10 * scale }, 10).scale == scale
   }
 }
 

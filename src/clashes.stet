@@ -6,6 +6,7 @@ import ./geometry { Meters, clashing_steps, legs_clash_in }
 import ./plan
 import ./schedule { Booking }
 import ./spans { Span, are_apart, covers }
+import ./stretches { Stretch }
 
 // An unbroken run of steps in which two crews are too close. `upper` and `lower` are their places
 // in the list of bookings.
@@ -209,10 +210,9 @@ pub fn Clash.meeting(self, bookings: [Booking]) -> Int? {
 
 // The road that both crews use in the part of the clash that's in `steps`, or the road between them
 // if they share none.
-pub fn Clash.place(self, bookings: [Booking], steps: Span) -> Span {
+pub fn Clash.place(self, bookings: [Booking], steps: Span) -> Stretch {
   during = @steps.intersection(steps)
   a = bookings[@upper].road_used(during) else panic("a crew is on the road while it clashes")
   b = bookings[@lower].road_used(during) else panic("a crew is on the road while it clashes")
-  shared = a.intersection(b)
-  Span { first: min(shared.first, shared.last), last: max(shared.first, shared.last) }
+  a.shared_or_between(b)
 }

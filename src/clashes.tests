@@ -11,7 +11,7 @@ test "a crew that catches up is too close before it meets the other" {
   // It starts 90 m behind and gains 30 m a minute: too close from 2 1/3 to 4 1/3, and level at 3.
   expect clash == Clash { upper: 0, lower: 1, steps: Span { first: 233, last: 433 } }
   expect clash.meeting(bookings) == 300
-  expect clash.place(bookings, clash.steps) == Span { first: 123, last: 154 }
+  expect clash.place(bookings, clash.steps) == Stretch { from: 123, to: 154 }
 }
 
 test "crews that only work too close don't meet, and their place is the road between them" {
@@ -19,7 +19,7 @@ test "crews that only work too close don't meet, and their place is the road bet
   [clash] = find(bookings, 31) else panic("there's one clash")
   expect clash.steps == Span { first: 500, last: 999 }
   expect clash.meeting(bookings) is none
-  expect clash.place(bookings, clash.steps) == Span { first: 120, last: 150 }
+  expect clash.place(bookings, clash.steps) == Stretch { from: 120, to: 150 }
 }
 
 test "a clash that lasts through a pause is one, and crews that pass twice have two" {
@@ -42,6 +42,6 @@ test "the clashes are the model's" (small_jobs: SmallJobs, gap: Tiny, delay: Tin
 
     place = clash.place(bookings, clash.steps)
     expect model.place(clash, bookings, clash.steps.first, clash.steps.last)
-      == (place.first, place.last)
+      == (place.from, place.to)
   }
 }

@@ -2,7 +2,7 @@
 
 part proofs/following
 
-import ./geometry { Instant, Leg, Minute }
+import ./geometry { Instant, Leg, Minute, meters_of }
 import ./outline { Edge, Outline, Spot, is_in_meter, is_on }
 import ./plan { Job }
 import ./spans { Span }

@@ -6,6 +6,7 @@
 part proofs/geometry
 
 import ./spans { Span }
+import ./stretches { Stretch }
 
 // With this limit, a distance multiplied by a duration fits in an Int. It's a million kilometers,
 // or 1,900 years.
@@ -25,6 +26,14 @@ pub fn Leg.duration(self) -> Int { @end.minute - @start.minute }
 
 // This is negative for a crew that works down the road.
 pub fn Leg.travel(self) -> Int { @end.meter - @start.meter }
+
+// The whole meters that the crew is on at some time in this leg.
+pub fn meters_of(leg: Leg) -> Span {
+  Span {
+    first: min(leg.start.meter, leg.end.meter),
+    last: max(leg.start.meter, leg.end.meter) + leg.length - 1,
+  }
+}
 
 // The time `ticks / per_minute`, in minutes. Both numbers may be of any size.
 pub spec data Instant { ticks: Int, per_minute: Int }
@@ -184,9 +193,9 @@ pub fn clashing_steps(a: Leg, a_delay: Int, b: Leg, b_delay: Int, gap: Meters) -
   steps_in_reach(b, b_delay, a, a_delay, gap, a_reaches_b)
 }
 
-// The road that the crew occupies at some time in `steps`, as the meter marks at its two ends,
-// rounded outward. It's none if the leg isn't under way then.
-pub fn Leg.road_used(self, delay: Int, steps: Span) -> Span? {
+// The road that the crew occupies at some time in `steps`, rounded outward to a meter. It's none
+// if the leg isn't under way then.
+pub fn Leg.road_used(self, delay: Int, steps: Span) -> Stretch? {
   whole = @steps(delay)
   during = whole.intersection(steps)
   if during.is_empty() { return none }
@@ -195,10 +204,8 @@ pub fn Leg.road_used(self, delay: Int, steps: Span) -> Span? {
   scale = @duration() * steps_per_minute
   moved_before = i128(@travel()) * (during.first - whole.first)
   moved_after = i128(@travel()) * (during.last + 1 - whole.first)
-  Span {
-    first: @start.meter + Int(min(moved_before, moved_after).floor_div(scale)),
-    last: @start.meter
-      + Int((max(moved_before, moved_after) + scale - 1).floor_div(scale))
-      + @length,
+  Stretch {
+    from: @start.meter + Int(min(moved_before, moved_after).floor_div(scale)),
+    to: @start.meter + Int((max(moved_before, moved_after) + scale - 1).floor_div(scale)) + @length,
   }
 }

@@ -78,5 +78,5 @@ test "the road used holds every place that the crew has been, and no whole meter
   }
 
   used = crew.road_used(delay, steps)
-  expect used?.first == marks.min() and used?.last == marks.max()
+  expect used?.from == marks.min() and used?.to == marks.max()
 }

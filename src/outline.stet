@@ -5,7 +5,7 @@
 
 part proofs/outline
 
-import ./geometry { Instant, Leg, Point, is_under_way, max_number, scaled_position }
+import ./geometry { Instant, Leg, Point, is_under_way, max_number, meters_of, scaled_position }
 import ./plan { Job }
 import ./spans { Span }
 
@@ -69,14 +69,6 @@ pub spec fn traces(edge: Edge, legs: [Leg], side: Side, meter: Int) -> Bool {
           any leg in legs { is_on(leg, spot, just_within(edge, side, spot)) }
         }
     }
-  }
-}
-
-// The meters that the crew is on at some time in this leg.
-pub fn meters_of(leg: Leg) -> Span {
-  Span {
-    first: min(leg.start.meter, leg.end.meter),
-    last: max(leg.start.meter, leg.end.meter) + leg.length - 1,
   }
 }
 

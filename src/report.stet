@@ -8,6 +8,7 @@ import ./geometry { Meters, steps_per_minute }
 import ./naming
 import ./plan { Follow, Plan }
 import ./schedule { Booking, jobs_clash }
+import ./stretches { Stretch }
 
 // What the command works out from a plan. Other modules can only get one from `Outcome.of`.
 pub type Outcome {
@@ -123,18 +124,19 @@ fn minutes(step: Int) -> Text {
   "{step / steps_per_minute}.{(step % steps_per_minute).zero_pad(2)}"
 }
 
+fn road_text(road: Stretch) -> Text { "{road.from} to {road.to} m" }
+
 fn clash_table(title: Str, found: [Clash], bookings: [Booking]) -> Text {
   if found.is_empty() { return "{title}: none\n" }
 
   var rows: List<List<Text>> = [["Job", "With", "From min", "To min", "Where", "What happens"]]
   for clash in found {
-    place = clash.place(bookings, clash.steps)
     rows.push([
       bookings[clash.upper].job.name,
       bookings[clash.lower].job.name,
       minutes(clash.steps.first),
       minutes(clash.steps.last + 1),
-      "{place.first} to {place.last} m",
+      road_text(clash.place(bookings, clash.steps)),
       if clash.meeting(bookings) is some(step) { "meet at {minutes(step)}" } else { "too close" },
     ])
   }
@@ -151,7 +153,7 @@ fn breach_table(title: Str, found: [Breach], bookings: [Booking]) -> Text {
       bookings[breach.follow.follower].job.name,
       bookings[breach.follow.leader].job.name,
       "{breach.minutes_too_soon}",
-      "{breach.meters.first} to {breach.meters.last + 1} m",
+      road_text(Stretch.covering(breach.meters)),
     ])
   }
 

@@ -4,6 +4,7 @@ import ./following { too_soon }
 import ./geometry { Leg, Meters, clashing_delays, legs_clash }
 import ./plan { Follow, Job, Plan, allows_delay }
 import ./spans { Span }
+import ./stretches { Stretch }
 
 // A job, moved later as a whole by `delay` minutes.
 pub data Booking { job: Job, delay: Int }
@@ -11,8 +12,8 @@ pub data Booking { job: Job, delay: Int }
 pub fn as_planned(plan: Plan) -> List<Booking> { plan.jobs.map(job => Booking { job, delay: 0 }) }
 
 // The road that the crew occupies at some time in `steps`, or none if it isn't on the road then.
-pub fn Booking.road_used(self, steps: Span) -> Span? {
-  var used: Span? = none
+pub fn Booking.road_used(self, steps: Span) -> Stretch? {
+  var used: Stretch? = none
   (from, to) = @job.legs_in(@delay, steps)
   for leg in @job.legs[from..to] {
     road = leg.road_used(@delay, steps) else continue

@@ -1,4 +1,4 @@
-// Unbroken runs of whole numbers, such as delays, steps of time or meter marks.
+// Unbroken runs of whole numbers, such as delays, steps of time or whole meters.
 
 // The whole numbers from `first` to `last`. It's empty if `last` is below `first`.
 pub data Span { first: Int, last: Int }

@@ -152,9 +152,7 @@ proof fn spot_is_in_job(job: Job, spot: Spot, meter: Int) {
   require is_in_meter(spot, meter)
   claim every leg in job.legs {
     every now: Instant {
-      if is_on(leg, spot, now) {
-        outline.meters_of(leg).first <= meter <= outline.meters_of(leg).last
-      }
+      if is_on(leg, spot, now) { meters_of(leg).first <= meter <= meters_of(leg).last }
     }
   } by {
     outline.spot_is_in_leg(leg, spot, now, meter)
@@ -170,22 +168,14 @@ proof fn both_are_on(
   minutes: Int,
 ) {
   require too_soon_in(meter, leader, leader_delay, job, delay, minutes)
-  claim any leg in leader.legs {
-    outline.meters_of(leg).first <= meter <= outline.meters_of(leg).last
-  }
+  claim any leg in leader.legs { meters_of(leg).first <= meter <= meters_of(leg).last }
 
-  claim any leg in job.legs {
-    outline.meters_of(leg).first <= meter <= outline.meters_of(leg).last
-  }
+  claim any leg in job.legs { meters_of(leg).first <= meter <= meters_of(leg).last }
 
   prove every spot: Spot {
     if is_in_meter(spot, meter) and too_soon_at(spot, leader, leader_delay, job, delay, minutes) {
-      (any leg in leader.legs {
-        outline.meters_of(leg).first <= meter <= outline.meters_of(leg).last
-      })
-        and any leg in job.legs {
-          outline.meters_of(leg).first <= meter <= outline.meters_of(leg).last
-        }
+      (any leg in leader.legs { meters_of(leg).first <= meter <= meters_of(leg).last })
+        and any leg in job.legs { meters_of(leg).first <= meter <= meters_of(leg).last }
     }
   } by {
     spot_is_in_job(leader, spot, meter)
@@ -217,9 +207,7 @@ proof fn some_meter_decides(leader: Job, leader_delay: Int, job: Job, minutes: I
 }
 
 spec fn works_in(job: Job, meter: Int) -> Bool {
-  any leg in job.legs {
-    outline.meters_of(leg).first <= meter <= outline.meters_of(leg).last
-  }
+  any leg in job.legs { meters_of(leg).first <= meter <= meters_of(leg).last }
 }
 
 proof fn middle_is_in_job(job: Job, meter: Int) {
@@ -227,7 +215,7 @@ proof fn middle_is_in_job(job: Job, meter: Int) {
   claim is_ever_on(job, Spot { units: 2 * meter + 1, per_meter: 2 })
 
   prove every leg in job.legs {
-    if outline.meters_of(leg).first <= meter <= outline.meters_of(leg).last {
+    if meters_of(leg).first <= meter <= meters_of(leg).last {
       any now: Instant { is_on(leg, Spot { units: 2 * meter + 1, per_meter: 2 }, now) }
     }
   } by {
