@@ -149,36 +149,6 @@ fn is_line_break(c: Char) -> Bool {
   c is '\r' | '\u{b}' | '\u{c}' | '\u{85}' | '\u{2028}' | '\u{2029}'
 }
 
-fn holds_follow_line(words: [Str]) -> Bool {
-  // Only the first "follow" is tried, so that a long name is quick to check, and that misses
-  // nothing.
-  claim result == any to in 0..words.size - 2 {
-    words[to] == "by"
-      and words[to + 2] == "min"
-      and any from in 0..to - 1 { words[from] == "follow" }
-  }
-
-  first = words.find("follow") else return false
-  for at in first + 2..words.size {
-    if words[at..] is ["by", _, "min", ..] { return true }
-  }
-
-  false
-}
-
-// What another line has left in a name, if the break between them went missing. `seen` is the
-// name's appearance.
-fn joined_line(seen: Str) -> Text? {
-  words = seen.words().list()
-  if holds_follow_line(words) { return "a follow line" }
-  for at, word in words {
-    if words[at..] is ["round", "delay", "to", _, "min", ..] { return "a \"round delay\" line" }
-    if word == "#" { return "a comment" }
-  }
-
-  none
-}
-
 // `places` has each job's place in the plan, under the appearance of its name.
 fn Draft.add_follows_to(self, edit plan: Plan, places: Map<Text, Size>) {
   follower = places.get(appearance(@name)) else panic("every draft became a job")
@@ -228,7 +198,7 @@ pub fn read(text: Str) -> Plan {
       :job(name) => {
         seen = appearance(name)
         if seen.is_empty() { fail mistake(line, what_was_expected("job")) }
-        if joined_line(seen) is some(other) {
+        if naming.joined_line(seen) is some(other) {
           fail mistake(line, "the job's name holds {other}, which takes a line of its own")
         }
 
