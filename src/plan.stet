@@ -83,6 +83,18 @@ pub type Plan {
     }
   }
 
+// The jobs' indexes, in the order in which they get to use the road.
+fn order_taken(jobs: [Job]) -> List<Int> {
+  claim is_permutation(result, range_list(0, jobs.size))
+  claim every later, b in result {
+    every a in result[..later] { (jobs[a].precedence(), a) < (jobs[b].precedence(), b) }
+  }
+
+  indexes = List.filled_by(jobs.size, index => index)
+  prove indexes == range_list(0, jobs.size)
+  indexes.sorted_by(index => (jobs[index].precedence(), index))
+}
+
 pub fn Plan.new(gap: Meters, jobs: [Job]) -> Plan {
   claim result.gap == gap and is_permutation(result.jobs, jobs) and result.follows.is_empty()
 
@@ -93,7 +105,30 @@ pub fn Plan.new(gap: Meters, jobs: [Job]) -> Plan {
     }
   }
 
-  Plan { gap, jobs: jobs.sorted_by(job => job.precedence()) }
+  order = order_taken(jobs)
+  proof permutation_map(order, range_list(0, jobs.size), index => jobs[index])
+  prove identical(range_list(0, jobs.size).map(index => jobs[index]), jobs)
+  Plan { gap, jobs: order.map(index => jobs[index]) }
+}
+
+// The place that each of these jobs gets in a plan, so that a follow line can name it.
+pub fn places_in_plan(jobs: [Job]) -> List<Size> {
+  claim every gap: Meters {
+    every index, job in jobs { Plan.new(gap, jobs).jobs[result[index]] == job }
+  }
+
+  var places = List<Size>.filled(jobs.size, 0)
+  order = order_taken(jobs)
+  for place, index in order {
+    invariant places.size == jobs.size
+    invariant every done in order[..place] {
+      places[done] < order.size and order[places[done]] == done
+    }
+
+    places[index] = place
+  }
+
+  places
 }
 
 pub fn Plan.add_follow(edit self, follow: Follow) {

@@ -4,7 +4,7 @@ import unicode
 import ./following
 import ./geometry { Leg, Length, Meters, Minute, Point, max_number }
 import ./naming { appearance }
-import ./plan { DelayUnit, Follow, Job, Plan, Priority, Rank }
+import ./plan { DelayUnit, Follow, Job, Plan, Priority, Rank, places_in_plan }
 
 // `line` is none if the mistake is in the plan as a whole.
 pub data Mistake { line: Int?, message: Text }
@@ -34,6 +34,22 @@ type Detail =
   | round(DelayUnit)
 
 fn mistake(line: Int, message: Str) -> Mistake { Mistake { line, message } }
+
+// An editor may start a new line at any of these, so what follows one in a comment or a name would
+// look like a statement, and never be read.
+fn is_line_break(c: Char) -> Bool {
+  c is '\r' | '\u{b}' | '\u{c}' | '\u{85}' | '\u{2028}' | '\u{2029}'
+}
+
+// A blank line or a comment has no words.
+fn read_words(line: Int, text: Str) -> List<Str> {
+  if unicode.trim(text).chars.any(is_line_break) {
+    fail mistake(line, "a line has to end with LF or CR LF")
+  }
+
+  words = text.words().list()
+  if words.first() is some(first) and first.starts_with("#") { [] } else { words }
+}
 
 fn read_number(line: Int, word: Str, least: Int) -> Int {
   if word.parse_digits(10) is some(number) and least <= number <= max_number { return number }
@@ -143,19 +159,61 @@ fn Draft.job(self) -> Job {
   Job { name: @name, priority, legs, delay_unit: @delay_unit else 1 }
 }
 
-// An editor may start a new line at any of these, so what follows one in a comment or a name would
-// look like a statement, and never be read.
-fn is_line_break(c: Char) -> Bool {
-  c is '\r' | '\u{b}' | '\u{c}' | '\u{85}' | '\u{2028}' | '\u{2029}'
+// A plan whose lines are still being read.
+type Reader {
+  gap: Meters? = none,
+  drafts: List<Draft> = [],
+  by_name: Map<Text, Size> = Map(),  // Each draft's index, under the appearance of its name.
 }
 
-// `places` has each job's place in the plan, under the appearance of its name.
-fn Draft.add_follows_to(self, edit plan: Plan, places: Map<Text, Size>) {
-  follower = places.get(appearance(@name)) else panic("every draft became a job")
+fn Reader.set_gap(edit self, line: Int, meters: Meters) {
+  if @gap is not none { fail mistake(line, "the plan already has a gap") }
+
+  // Below a job's name, it would look like that job's own gap.
+  if not @drafts.is_empty() {
+    fail mistake(line, "the gap has to come before the first job")
+  }
+
+  @gap = meters
+}
+
+fn Reader.start_job(edit self, line: Int, name: Str) {
+  seen = appearance(name)
+  if seen.is_empty() { fail mistake(line, what_was_expected("job")) }
+  if naming.joined_line(seen) is some(other) {
+    fail mistake(line, "the job's name holds {other}, which takes a line of its own")
+  }
+
+  if @by_name.has(seen) {
+    fail mistake(line, "there's already a job called \"{name}\"")
+  }
+
+  @by_name[seen] = @drafts.size
+  @drafts.push(Draft { line, name })
+}
+
+fn Reader.add_detail(edit self, line: Int, detail: Detail) {
+  edit draft = @drafts.last() else fail mistake(line, "expected \"{Keyword.job.form}\" first")
+  draft.add(line, detail)
+}
+
+fn Reader.finish(self) -> Plan {
+  gap = @gap else fail Mistake { line: none, message: "the plan needs a line such as \"gap 50 m\"" }
+  jobs = @drafts.map(draft => draft.job())
+  var plan = Plan.new(gap, jobs)
+  places = places_in_plan(jobs)
+  for index in 0..@drafts.size { @link_leaders(index, places, edit plan) }
+  plan
+}
+
+// Adds the follow lines of the draft at `index` to the plan. `places` has each draft's place in it.
+fn Reader.link_leaders(self, index: Size, places: [Size], edit plan: Plan) {
+  follower = places[index]
   var leaders = Set<Size>()
-  for FollowLine { line, leader: name, minutes } in @follows {
-    leader =
-      places.get(appearance(name)) else fail mistake(line, "there's no job called \"{name}\"")
+  for FollowLine { line, leader: name, minutes } in @drafts[index].follows {
+    named =
+      @by_name.get(appearance(name)) else fail mistake(line, "there's no job called \"{name}\"")
+    leader = places[named]
     if leader == follower { fail mistake(line, "a job can't follow itself") }
     if leaders.has(leader) { fail mistake(line, "the job already follows \"{name}\"") }
     if not following.share_road(plan.jobs[follower], plan.jobs[leader]) {
@@ -173,54 +231,18 @@ fn Draft.add_follows_to(self, edit plan: Plan, places: Map<Text, Size>) {
 }
 
 pub fn read(text: Str) -> Plan {
-  var gap: Meters? = none
-  var drafts = List<Draft>(), names = Set<Text>()
+  var reader = Reader {}
   for index, line_text in text.trim_prefix("\u{feff}").lines() {
     line = index + 1
-    if unicode.trim(line_text).chars.any(is_line_break) {
-      fail mistake(line, "a line has to end with LF or CR LF")
-    }
-
-    words = line_text.words().list()
-    if words.is_empty() or words[0].starts_with("#") { continue }
+    words = read_words(line, line_text)
+    if words.is_empty() { continue }
 
     match read_statement(line, words) {
-      :gap(meters) => {
-        if gap is not none { fail mistake(line, "the plan already has a gap") }
-
-        // Below a job's name, it would look like that job's own gap.
-        if not drafts.is_empty() {
-          fail mistake(line, "the gap has to come before the first job")
-        }
-
-        gap = meters
-      }
-      :job(name) => {
-        seen = appearance(name)
-        if seen.is_empty() { fail mistake(line, what_was_expected("job")) }
-        if naming.joined_line(seen) is some(other) {
-          fail mistake(line, "the job's name holds {other}, which takes a line of its own")
-        }
-
-        if names.has(seen) {
-          fail mistake(line, "there's already a job called \"{name}\"")
-        }
-
-        names.add(seen)
-        drafts.push(Draft { line, name })
-      }
-      :detail(detail) => {
-        edit draft = drafts.last() else fail mistake(line, "expected \"{Keyword.job.form}\" first")
-        draft.add(line, detail)
-      }
+      :gap(meters) => reader.set_gap(line, meters)
+      :job(name) => reader.start_job(line, name)
+      :detail(detail) => reader.add_detail(line, detail)
     }
   }
 
-  meters = gap
-    else fail Mistake { line: none, message: "the plan needs a line such as \"gap 50 m\"" }
-  var plan = Plan.new(meters, drafts.map(draft => draft.job()))
-  var places = Map<Text, Size>()
-  for place, job in plan.jobs { places[appearance(job.name)] = place }
-  for draft in drafts { draft.add_follows_to(edit plan, places) }
-  plan
+  reader.finish()
 }
