@@ -1,8 +1,9 @@
 // Finds the follow lines that a plan breaks.
 
+import ./booking { Booking }
 import ./following { too_soon, too_soon_in }
 import ./plan { Follow }
-import ./schedule { Booking, is_broken }
+import ./schedule { is_broken }
 import ./spans { Span }
 
 // `meters` runs from the lowest meter in which the follower is too soon to the highest.

@@ -1,8 +1,8 @@
 // Draws the crews as text, with distance across and time down.
 
+import ./booking { Booking }
 import ./clashes { Clash }
 import ./geometry { meters_of, steps_per_minute }
-import ./schedule { Booking }
 import ./spans { Span }
 import ./stretches { Stretch }
 

@@ -2,9 +2,10 @@
 
 part proofs/clashes
 
+import ./booking { Booking }
 import ./geometry { Meters, clashing_steps, legs_clash_in }
 import ./plan
-import ./schedule { Booking }
+import ./schedule
 import ./spans { Span, are_apart, covers }
 import ./stretches { Stretch }
 

@@ -1,6 +1,6 @@
+import ./booking { Booking }
 import ./geometry { max_number }
 import ./model { Small, SmallJob }
-import ./schedule { Booking }
 
 fn crew(length: Int, route: [(Int, Int)]) -> Job { model.job("crew", 1, length, route) }
 

@@ -4,10 +4,10 @@
 // That's exact for the small plans here, since their crews are too slow to pass each other within
 // one step.
 
+import ./booking { Booking }
 import ./clashes { Clash }
 import ./geometry { Leg, Point }
 import ./plan { Follow, Job, Priority }
-import ./schedule { Booking }
 import ./spans { Span }
 
 pub type Small = Int where 0 <= it <= 12

@@ -1,5 +1,5 @@
+import ./booking { Booking }
 import ./model { SmallJob, specks_per_meter, ticks_per_minute }
-import ./schedule { Booking }
 
 test "a second pass changes when a crew leaves, on just the road that it goes back over" {
   roller = model.job("roller", 1, 20, [(0, 0), (30, 600), (40, 600), (70, 300)])

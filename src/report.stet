@@ -1,13 +1,14 @@
 // The tables and the chart that the command prints.
 
 import unicode
+import ./booking { Booking }
 import ./breaches { Breach }
 import ./chart { Cells }
 import ./clashes { Clash }
 import ./geometry { Meters, steps_per_minute }
 import ./naming
 import ./plan { Follow, Plan }
-import ./schedule { Booking, jobs_clash }
+import ./schedule { jobs_clash }
 import ./stretches { Stretch }
 
 // What the command works out from a plan. Other modules can only get one from `Outcome.of`.

@@ -2,11 +2,11 @@
 // from model.tests, and lays them out without the help of report.stet.
 
 import unicode
+import ./booking { Booking }
 import ./chart { Cells }
 import ./clashes { Clash }
 import ./model
 import ./plan { Follow, Job }
-import ./schedule { Booking }
 
 fn minutes_text(step: Int) -> Text { (F64(step) / 100.0).to_fixed(2) }
 

@@ -1,27 +1,11 @@
 // Delays each job just enough to clear the jobs above it, and to keep behind its leaders.
 
+import ./booking { Booking }
 import ./following { too_soon }
 import ./geometry { Leg, Meters, clashing_delays, legs_clash }
 import ./plan { Follow, Job, Plan, allows_delay }
-import ./spans { Span }
-import ./stretches { Stretch }
-
-// A job, moved later as a whole by `delay` minutes.
-pub data Booking { job: Job, delay: Int }
 
 pub fn as_planned(plan: Plan) -> List<Booking> { plan.jobs.map(job => Booking { job, delay: 0 }) }
-
-// The road that the crew occupies at some time in `steps`, or none if it isn't on the road then.
-pub fn Booking.road_used(self, steps: Span) -> Stretch? {
-  var used: Stretch? = none
-  (from, to) = @job.legs_in(@delay, steps)
-  for leg in @job.legs[from..to] {
-    road = leg.road_used(@delay, steps) else continue
-    used = road.hull(used else road)
-  }
-
-  used
-}
 
 pub spec fn jobs_clash(a: Job, a_delay: Int, b: Job, b_delay: Int, gap: Int) -> Bool {
   any a_leg in a.legs {
@@ -72,26 +56,27 @@ fn push_past_leg(other: Leg, other_delay: Int, job: Job, delay: Int, gap: Meters
   later
 }
 
-// The same for each leg of this booking. Moving on may bring a new clash with a leg that has been
-// passed, so the delay is only known to be clear if it hasn't changed.
-fn Booking.push_back(self, job: Job, delay: Int, gap: Meters) -> Int {
+// Moves `job` on from `delay`, past its clashes with each leg of another booking in turn. Moving on
+// may bring a new clash with a leg that has been passed, so the delay is only known to be clear if
+// it hasn't changed.
+fn push_past_booking(other: Booking, job: Job, delay: Int, gap: Meters) -> Int {
   claim result >= delay
   claim result == delay or allows_delay(job, result)
   claim every passed in delay..result {
-    if allows_delay(job, passed) { jobs_clash(@job, @delay, job, passed, gap) }
+    if allows_delay(job, passed) { jobs_clash(other.job, other.delay, job, passed, gap) }
   }
 
-  claim (result > delay) == jobs_clash(@job, @delay, job, delay, gap)
-  claim if result > delay { delay < @job.finish().minute + @delay }
+  claim (result > delay) == jobs_clash(other.job, other.delay, job, delay, gap)
+  claim if result > delay { delay < other.job.finish().minute + other.delay }
 
-  proof plan.legs_are_in_order(@job.legs)
+  proof plan.legs_are_in_order(other.job.legs)
   proof plan.legs_are_in_order(job.legs)
-  (over, _) = @job.legs_in(@delay, job.steps(delay))
+  (over, _) = other.job.legs_in(other.delay, job.steps(delay))
   var later = delay
-  for i in over..@job.legs.size {
-    own = @job.legs[i]
-    if job.finish().minute + later <= own.start.minute + @delay { break }
-    later = push_past_leg(own, @delay, job, later, gap)
+  for i in over..other.job.legs.size {
+    leg = other.job.legs[i]
+    if job.finish().minute + later <= leg.start.minute + other.delay { break }
+    later = push_past_leg(leg, other.delay, job, later, gap)
   }
 
   later
@@ -136,7 +121,7 @@ fn smallest_delay(booked: [Booking], job: Job, least: Int, gap: Meters) -> Int {
         tried < last_finish(booked)
       }
 
-      delay = other.push_back(job, delay, gap)
+      delay = push_past_booking(other, job, delay, gap)
     }
 
     if delay == tried { return delay }
@@ -284,10 +269,10 @@ pub fn revise(plan: Plan) -> List<Booking> {
   booked
 }
 
-fn Booking.blocks(self, job: Job, delay: Int, gap: Meters) -> Bool {
-  claim result == jobs_clash(@job, @delay, job, delay, gap)
+fn blocks(other: Booking, job: Job, delay: Int, gap: Meters) -> Bool {
+  claim result == jobs_clash(other.job, other.delay, job, delay, gap)
 
-  @push_back(job, delay, gap) > delay
+  push_past_booking(other, job, delay, gap) > delay
 }
 
 // Whether the job at `above` keeps the one at `index` from having this delay.
@@ -303,7 +288,7 @@ fn is_in_the_way(
   claim result == holds_up(bookings, above, index, delay, follows, gap)
 
   job = bookings[index].job
-  if bookings[above].blocks(job, delay, gap) { return true }
+  if blocks(bookings[above], job, delay, gap) { return true }
   for follow in follows {
     is_this_pair = follow.follower == index and follow.leader == above
     if is_this_pair and delay_to_follow(bookings, job, follow) > delay { return true }
