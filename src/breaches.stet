@@ -3,7 +3,8 @@
 import ./booking { Booking }
 import ./following { too_soon, too_soon_in }
 import ./plan { Follow }
-import ./schedule { is_broken }
+import ./promises { is_broken }
+import ./schedule
 import ./spans { Span }
 
 // `meters` runs from the lowest meter in which the follower is too soon to the highest.

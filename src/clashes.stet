@@ -5,7 +5,7 @@ part proofs/clashes
 import ./booking { Booking }
 import ./geometry { Meters, clashing_steps, legs_clash_in }
 import ./plan
-import ./schedule
+import ./promises
 import ./spans { Span, are_apart, covers }
 import ./stretches { Stretch }
 
@@ -16,7 +16,7 @@ pub data Clash { upper: Size, lower: Size, steps: Span }
 pub spec fn clash_in(step: Int, a: Booking, b: Booking, gap: Int) -> Bool {
   opaque
 
-  claim if result { schedule.jobs_clash(a.job, a.delay, b.job, b.delay, gap) }
+  claim if result { promises.jobs_clash(a.job, a.delay, b.job, b.delay, gap) }
 
   any a_leg in a.job.legs {
     any b_leg in b.job.legs { legs_clash_in(step, a_leg, a.delay, b_leg, b.delay, gap) }

@@ -24,8 +24,6 @@ pub type DelayUnit = Int where 1 <= it <= max_number
 
 pub data Job { name: Text, priority: Priority, legs: Legs, delay_unit: DelayUnit = 1 }
 
-pub spec fn allows_delay(job: Job, delay: Int) -> Bool { delay % job.delay_unit == 0 }
-
 pub fn Job.is_fixed(self) -> Bool { @priority is :fixed }
 pub fn Job.start(self) -> Point { @legs[0].start }
 pub fn Job.finish(self) -> Point { @legs[@legs.size - 1].end }

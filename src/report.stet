@@ -8,7 +8,8 @@ import ./clashes { Clash }
 import ./geometry { Meters, steps_per_minute }
 import ./naming
 import ./plan { Follow, Plan }
-import ./schedule { jobs_clash }
+import ./promises { jobs_clash }
+import ./schedule
 import ./stretches { Stretch }
 
 // What the command works out from a plan. Other modules can only get one from `Outcome.of`.
@@ -27,17 +28,17 @@ pub fn Outcome.of(plan: Plan) -> Outcome {
   claim result.gap == plan.gap and result.follows == plan.follows
 
   // The plan as it was given, and all of its clashes.
-  claim schedule.keeps_jobs(result.planned, plan)
+  claim promises.keeps_jobs(result.planned, plan)
   claim every booking in result.planned { booking.delay == 0 }
   claim clashes.lists_exactly(result.planned_clashes, result.planned, plan.gap)
   claim clashes.lists_once(result.planned_clashes)
 
   // The revised plan, and all of its clashes.
-  claim schedule.keeps_jobs(result.revised, plan)
-  claim schedule.delays_are_rounded(result.revised)
-  claim schedule.wastes_no_minute(result.revised, plan.follows, plan.gap)
-  claim schedule.only_fixed_jobs_clash(result.revised, plan.gap)
-  claim schedule.only_fixed_jobs_are_too_soon(result.revised, plan.follows)
+  claim promises.keeps_jobs(result.revised, plan)
+  claim promises.delays_are_rounded(result.revised)
+  claim promises.delays_are_smallest(result.revised, plan.follows, plan.gap)
+  claim promises.only_fixed_jobs_clash(result.revised, plan.gap)
+  claim promises.only_fixed_jobs_are_too_soon(result.revised, plan.follows)
   claim clashes.lists_exactly(result.remaining_clashes, result.revised, plan.gap)
   claim clashes.lists_once(result.remaining_clashes)
 
@@ -75,7 +76,7 @@ pub fn Outcome.of(plan: Plan) -> Outcome {
 
   // No crew is sent in too soon, unless its job is fixed and there's a warning.
   claim every follow in plan.follows {
-    if schedule.is_broken(follow, result.revised) {
+    if promises.is_broken(follow, result.revised) {
       plan.jobs[follow.follower].priority is :fixed
         and any breach in result.remaining_breaches { breach.follow == follow }
     }

@@ -1,21 +1,15 @@
 // Delays each job just enough to clear the jobs above it, and to keep behind its leaders.
+// promises.stet has the rules that the result is judged by.
+
+part proofs/schedule
 
 import ./booking { Booking }
 import ./following { too_soon }
 import ./geometry { Leg, Meters, clashing_delays, legs_clash }
-import ./plan { Follow, Job, Plan, allows_delay }
+import ./plan { Follow, Job, Plan }
+import ./promises { allows_delay, holds_up, jobs_clash }
 
 pub fn as_planned(plan: Plan) -> List<Booking> { plan.jobs.map(job => Booking { job, delay: 0 }) }
-
-pub spec fn jobs_clash(a: Job, a_delay: Int, b: Job, b_delay: Int, gap: Int) -> Bool {
-  any a_leg in a.legs {
-    any b_leg in b.legs { legs_clash(a_leg, a_delay, b_leg, b_delay, gap) }
-  }
-}
-
-spec fn is_blocked(booked: [Booking], job: Job, delay: Int, gap: Int) -> Bool {
-  any other in booked { jobs_clash(other.job, other.delay, job, delay, gap) }
-}
 
 // Moves `job` on from `delay`, past each clash with one leg of another job that it comes upon.
 // Rounding each move, and not just the last, lets one round of the search pass a queue of jobs.
@@ -82,13 +76,6 @@ fn push_past_booking(other: Booking, job: Job, delay: Int, gap: Meters) -> Int {
   later
 }
 
-spec fn last_finish(booked: [Booking]) -> Int {
-  claim every other in booked { other.job.finish().minute + other.delay <= result }
-
-  last = booked.last() else return 0
-  max(last_finish(booked[..booked.size - 1]), last.job.finish().minute + last.delay)
-}
-
 // Waiting longer can bring a new clash, so the delays that work aren't one range, and a binary
 // search wouldn't find the smallest.
 fn smallest_delay(booked: [Booking], job: Job, least: Int, gap: Meters) -> Int {
@@ -128,25 +115,11 @@ fn smallest_delay(booked: [Booking], job: Job, least: Int, gap: Meters) -> Int {
   }
 }
 
-// The smallest delay that keeps `job` behind the leader of this follow line.
+// The smallest delay that keeps `job`, the line's follower, behind its leader. The job is passed in
+// because `revise` asks before it's booked, when `bookings` holds only the jobs above it.
 pub fn delay_to_follow(bookings: [Booking], job: Job, follow: Follow) -> Int {
   leader = bookings[follow.leader]
   following.least_delay(leader.job, leader.delay, job, follow.minutes)
-}
-
-// With this delay, the next job to be booked would follow one of its leaders too soon.
-spec fn follows_too_soon(booked: [Booking], job: Job, delay: Int, follows: [Follow]) -> Bool {
-  any follow in follows {
-    follow.follower == booked.size
-      and follow.leader < booked.size
-      and too_soon(
-        booked[follow.leader].job,
-        booked[follow.leader].delay,
-        job,
-        delay,
-        follow.minutes,
-      )
-  }
 }
 
 // The smallest delay that keeps the next job to be booked behind all its leaders.
@@ -166,81 +139,12 @@ fn delay_to_follow_all(booked: [Booking], job: Job, follows: [Follow]) -> Int {
   least
 }
 
-// There's a booking for each of the plan's jobs, in the same order. No job is lost, changed or
-// brought forward, and fixed jobs never move.
-pub spec fn keeps_jobs(bookings: [Booking], plan: Plan) -> Bool {
-  bookings.size == plan.jobs.size and every i, booking in bookings {
-    booking.job == plan.jobs[i]
-      and booking.delay >= 0
-      and if booking.job.priority is :fixed { booking.delay == 0 }
-  }
-}
-
-// With this delay, the job at `index` would clash with the one at `above`, or follow it too soon.
-spec fn holds_up(
-  bookings: [Booking],
-  above: Int,
-  index: Int,
-  delay: Int,
-  follows: [Follow],
-  gap: Int,
-) -> Bool {
-  other = bookings.get(above) else return false
-  booking = bookings.get(index) else return false
-  jobs_clash(other.job, other.delay, booking.job, delay, gap) or any follow in follows {
-    follow.follower == index
-      and follow.leader == above
-      and too_soon(other.job, other.delay, booking.job, delay, follow.minutes)
-  }
-}
-
-// With any shorter delay that it allows, a job would clash with one above it or follow a leader
-// too soon.
-pub spec fn wastes_no_minute(bookings: [Booking], follows: [Follow], gap: Int) -> Bool {
-  every i, booking in bookings {
-    every shorter in 0..booking.delay {
-      if allows_delay(booking.job, shorter) {
-        any above in 0..i { holds_up(bookings, above, i, shorter, follows, gap) }
-      }
-    }
-  }
-}
-
-pub spec fn delays_are_rounded(bookings: [Booking]) -> Bool {
-  every booking in bookings { allows_delay(booking.job, booking.delay) }
-}
-
-// In these bookings, the follower reaches some point too soon after its leader.
-pub spec fn is_broken(follow: Follow, bookings: [Booking]) -> Bool {
-  leader = bookings.get(follow.leader) else return false
-  follower = bookings.get(follow.follower) else return false
-  too_soon(leader.job, leader.delay, follower.job, follower.delay, follow.minutes)
-}
-
-// No crew is sent in too soon unless it couldn't be moved.
-pub spec fn only_fixed_jobs_are_too_soon(bookings: [Booking], follows: [Follow]) -> Bool {
-  every follow in follows {
-    if is_broken(follow, bookings) { bookings[follow.follower].job.priority is :fixed }
-  }
-}
-
-// Two crews are never sent into each other unless neither could be moved.
-pub spec fn only_fixed_jobs_clash(bookings: [Booking], gap: Int) -> Bool {
-  every i, b in bookings {
-    every a in bookings[..i] {
-      if jobs_clash(a.job, a.delay, b.job, b.delay, gap) {
-        a.job.priority is :fixed and b.job.priority is :fixed
-      }
-    }
-  }
-}
-
 pub fn revise(plan: Plan) -> List<Booking> {
-  claim keeps_jobs(result, plan)
-  claim delays_are_rounded(result)
-  claim wastes_no_minute(result, plan.follows, plan.gap)
-  claim only_fixed_jobs_clash(result, plan.gap)
-  claim only_fixed_jobs_are_too_soon(result, plan.follows)
+  claim promises.keeps_jobs(result, plan)
+  claim promises.delays_are_rounded(result)
+  claim promises.delays_are_smallest(result, plan.follows, plan.gap)
+  claim promises.only_fixed_jobs_clash(result, plan.gap)
+  claim promises.only_fixed_jobs_are_too_soon(result, plan.follows)
   claim terminates
 
   // However it's rounded, a job that nothing holds up isn't kept waiting.
@@ -313,7 +217,8 @@ pub fn waits_for(bookings: [Booking], index: Size, follows: [Follow], gap: Meter
   }
 
   // Every delay in a revised plan is explained, and no job is blamed where there's none.
-  claim if delays_are_rounded(bookings) and wastes_no_minute(bookings, follows, gap) {
+  claim if promises.delays_are_rounded(bookings)
+      and promises.delays_are_smallest(bookings, follows, gap) {
     (result.size > 0) == (waiting.delay > 0)
   }
 

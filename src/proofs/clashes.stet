@@ -5,7 +5,7 @@
 part of clashes
 
 proof fn some_step_clashes(a: Booking, b: Booking, gap: Int) {
-  require a.delay == 0, schedule.jobs_clash(a.job, 0, b.job, b.delay, gap)
+  require a.delay == 0, promises.jobs_clash(a.job, 0, b.job, b.delay, gap)
   claim any step: Int { clash_in(step, a, b, gap) }
 
   prove every a_leg in a.job.legs {
@@ -29,7 +29,7 @@ pub proof fn pair_is_listed(
   require lists_exactly(clashes, bookings, gap), 0 <= upper < lower < bookings.size
   require bookings[upper].delay == 0
   claim lists_pair(clashes, upper, lower)
-    == schedule.jobs_clash(bookings[upper].job, 0, bookings[lower].job, bookings[lower].delay, gap)
+    == promises.jobs_clash(bookings[upper].job, 0, bookings[lower].job, bookings[lower].delay, gap)
 
   a = bookings[upper]
   b = bookings[lower]
@@ -37,7 +37,7 @@ pub proof fn pair_is_listed(
     prove lists(clashes, upper, lower, clash.steps.first)
   }
 
-  if schedule.jobs_clash(a.job, 0, b.job, b.delay, gap) { some_step_clashes(a, b, gap) }
+  if promises.jobs_clash(a.job, 0, b.job, b.delay, gap) { some_step_clashes(a, b, gap) }
 }
 
 // The step in which a leg starts. One past the last leg, it's the step after the job.
