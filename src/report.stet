@@ -11,6 +11,7 @@ import ./plan { Follow, Plan }
 import ./promises { jobs_clash }
 import ./schedule
 import ./stretches { Stretch }
+import ./waiting
 
 // What the command works out from a plan. Other modules can only get one from `Outcome.of`.
 pub type Outcome {
@@ -176,7 +177,7 @@ fn booking_table(bookings: [Booking], follows: [Follow], gap: Meters) -> Text {
       "{booking.delay}",
       "{booking.job.start().minute + booking.delay}",
       "{booking.job.finish().minute + booking.delay}",
-      naming.list(schedule.waits_for(bookings, index, follows, gap)),
+      naming.list(waiting.waits_for(bookings, index, follows, gap)),
     ])
   }
 

@@ -118,7 +118,7 @@ test "at any size, a rounded delay is a multiple, brings no clash and is explain
   expect outcome.remaining_clashes.all(clash => outcome.revised[clash.lower].job.is_fixed())
   for index, booking in outcome.revised {
     expect booking.delay % booking.job.delay_unit == 0
-    expect schedule.waits_for(outcome.revised, index, [], outcome.gap).is_empty()
+    expect waiting.waits_for(outcome.revised, index, [], outcome.gap).is_empty()
       == (booking.delay == 0)
   }
 

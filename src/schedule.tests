@@ -1,4 +1,5 @@
 import ./model { SmallFollows, SmallJobs, SmallUnit, Tiny }
+import ./waiting { waits_for }
 
 fn delays(gap: Meters, jobs: [Job]) -> List<Int> {
   revise(Plan.new(gap, jobs)).map(booking => booking.delay)

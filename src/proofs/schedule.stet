@@ -6,7 +6,7 @@ spec fn is_blocked(booked: [Booking], job: Job, delay: Int, gap: Int) -> Bool {
   any other in booked { jobs_clash(other.job, other.delay, job, delay, gap) }
 }
 
-// No job is on the road from this minute on, so the search has to end.
+// No booked job is on the road from this minute on, so the search has to end.
 spec fn last_finish(booked: [Booking]) -> Int {
   claim every other in booked { other.job.finish().minute + other.delay <= result }
 
