@@ -27,9 +27,8 @@ pub spec fn clash_in(step: Int, a: Booking, b: Booking, gap: Int) -> Bool {
 // one leg into the next is one run.
 pub fn runs_between(a: Booking, b: Booking, gap: Meters) -> List<Span> {
   claim every step: Int { covers(result, step) == clash_in(step, a, b, gap) }
-  claim every run in result { not run.is_empty() }
 
-  // One clash is never listed as two.
+  // No run is empty, and one clash is never listed as two.
   claim are_apart(result)
 
   var runs = List<Span>()

@@ -34,28 +34,25 @@ pub spec fn covers(spans: [Span], n: Int) -> Bool {
   any span in spans { span.first <= n <= span.last }
 }
 
-// The spans are in order, with at least one number between each and the next.
+// No span is empty, and they're in order, with at least one number between each and the next.
 pub spec fn are_apart(spans: [Span]) -> Bool {
   (every span in spans { span.first <= span.last }) and every j in 0..spans.size {
     every i in 0..j { spans[i].last + 1 < spans[j].first }
   }
 }
 
-// Adds a span to a list, joining it to the last one if no number lies between them.
+// Adds a span that comes after all those in a list, joining it to the last one if no number lies
+// between them.
 pub fn add(edit spans: List<Span>, span: Span) {
+  proved require are_apart(spans)
+  proved require span.is_empty() or every had in spans { had.last < span.first }
   claim every n: Int { covers(spans, n) == (covers(old spans, n) or span.has(n)) }
-  claim if (old spans).all(each => not each.is_empty()) { spans.all(each => not each.is_empty()) }
-  claim if are_apart(old spans)
-      and (span.is_empty() or every had in old spans { had.last < span.first }) {
-    are_apart(spans)
-  }
+  claim are_apart(spans)
 
   if span.is_empty() { return }
-  if spans.last() is some(last) and not last.is_empty() and last.touches(span) {
-    spans[spans.size - 1] = last.hull(span)
+  if edit spans.last() is some(previous) and previous.last + 1 == span.first {
+    previous.last = span.last
   } else {
     spans.push(span)
   }
 }
-
-fn Span.touches(self, other: Span) -> Bool { @first <= other.last + 1 and other.first <= @last + 1 }
