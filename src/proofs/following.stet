@@ -148,6 +148,10 @@ proof fn edges_decide(
   }
 }
 
+spec fn works_in(job: Job, meter: Int) -> Bool {
+  any leg in job.legs { meters_of(leg).first <= meter <= meters_of(leg).last }
+}
+
 proof fn spot_is_in_job(job: Job, spot: Spot, meter: Int) {
   require is_in_meter(spot, meter)
   claim every leg in job.legs {
@@ -168,14 +172,11 @@ proof fn both_are_on(
   minutes: Int,
 ) {
   require too_soon_in(meter, leader, leader_delay, job, delay, minutes)
-  claim any leg in leader.legs { meters_of(leg).first <= meter <= meters_of(leg).last }
-
-  claim any leg in job.legs { meters_of(leg).first <= meter <= meters_of(leg).last }
+  claim works_in(leader, meter) and works_in(job, meter)
 
   prove every spot: Spot {
     if is_in_meter(spot, meter) and too_soon_at(spot, leader, leader_delay, job, delay, minutes) {
-      (any leg in leader.legs { meters_of(leg).first <= meter <= meters_of(leg).last })
-        and any leg in job.legs { meters_of(leg).first <= meter <= meters_of(leg).last }
+      works_in(leader, meter) and works_in(job, meter)
     }
   } by {
     spot_is_in_job(leader, spot, meter)
@@ -204,10 +205,6 @@ proof fn some_meter_decides(leader: Job, leader_delay: Int, job: Job, minutes: I
     prove is_in_meter(spot, below)  // Rounding down gives the meter that the spot is in.
     both_are_on(below, leader, leader_delay, job, delay, minutes)
   }
-}
-
-spec fn works_in(job: Job, meter: Int) -> Bool {
-  any leg in job.legs { meters_of(leg).first <= meter <= meters_of(leg).last }
 }
 
 proof fn middle_is_in_job(job: Job, meter: Int) {
