@@ -128,6 +128,8 @@ pub fn clashing_delays(a: Leg, a_delay: Int, b: Leg, gap: Meters) -> Span {
 // (n + 1) / 100, and counts if there's a clash at any instant in it.
 pub const steps_per_minute = 100
 
+// Claims and proofs write 100 on purpose, here and elsewhere. If they used `steps_per_minute`, a
+// wrong value would change them along with the code, and they'd still be proved.
 pub spec fn is_in_step(now: Instant, step: Int) -> Bool {
   step * now.per_minute <= 100 * now.ticks < (step + 1) * now.per_minute
 }

@@ -36,6 +36,8 @@ fn complain(exit_code: u8, message: Str) -> u8 {
 }
 
 fn main() -> u8 {
+  // The claims write out the exit codes on purpose, so that a wrong constant can't be proved right.
+
   // What's scheduled is the plan that was read, and a mistake in it ends the run.
   claim before Outcome.of(scheduled) {
     any plan_file.read(_) returned given { given == scheduled }

@@ -31,6 +31,8 @@ pub fn Job.finish(self) -> Point { @legs[@legs.size - 1].end }
 // Returns `(from, to)`, where `@legs[from..to]` are the legs that are under way in `steps`.
 pub fn Job.legs_in(self, delay: Int, steps: Span) -> (Size, Size) {
   claim result.0 <= result.1 <= @legs.size
+
+  // These repeat `Leg.steps` and `steps_per_minute` on purpose, so that they check them too.
   claim every leg in @legs[..result.0] { 100 * (leg.end.minute + delay) <= steps.first }
   claim every leg in @legs[result.1..] { 100 * (leg.start.minute + delay) > steps.last }
 
@@ -54,6 +56,7 @@ fn Job.precedence(self) -> Int {
   }
 }
 
+// This repeats `precedence` on purpose, so that the claim on Plan checks it.
 pub spec fn may_go_before(a: Priority, b: Priority) -> Bool {
   a is :fixed or (a is :ranked(a_rank) and b is :ranked(b_rank) and a_rank <= b_rank)
 }

@@ -25,6 +25,8 @@ pub type Outcome {
   pub readonly remaining_breaches: List<Breach>,
 }
 
+// Many of the claims repeat those of the functions that this calls, on purpose. Here they show that
+// each was given the right plan, and that its answer went in the right field.
 pub fn Outcome.of(plan: Plan) -> Outcome {
   claim result.gap == plan.gap and result.follows == plan.follows
 
