@@ -1,9 +1,5 @@
-import ./model { Small, SmallJobs, Tiny }
+import ./model { Small, SmallJobs, Tiny, crew }
 import ./plan { Job }
-
-fn booking(delay: Int, length: Int, route: [(Int, Int)]) -> Booking {
-  Booking { job: model.job("crew", 1, length, route), delay }
-}
 
 fn drawing(bookings: [Booking], gap: Int, width: Cells, height: Cells) -> Text {
   draw(bookings, clashes.find(bookings, gap), width, height) else ""
@@ -11,8 +7,8 @@ fn drawing(bookings: [Booking], gap: Int, width: Cells, height: Cells) -> Text {
 
 test "a chart shows moves, pauses, delays and clashes" {
   bookings = [
-    booking(0, 2, [(0, 105), (2, 109), (4, 109), (6, 113)]),
-    booking(3, 1, [(0, 117), (4, 109)]),
+    crew(2, [(0, 105), (2, 109), (4, 109), (6, 113)]),
+    crew(1, [(0, 117), (4, 109)], delay: 3),
   ]
 
   expect drawing(bookings, 0, 20, 10) == """
@@ -33,11 +29,7 @@ test "a chart shows moves, pauses, delays and clashes" {
 }
 
 test "crews that share a cell at a safe distance aren't drawn as a clash" {
-  bookings = [
-    booking(0, 1, [(0, 0), (1, 0)]),
-    booking(0, 1, [(0, 50), (1, 50)]),
-    booking(0, 1, [(0, 999), (1, 999)]),
-  ]
+  bookings = [crew(1, [(0, 0), (1, 0)]), crew(1, [(0, 50), (1, 50)]), crew(1, [(0, 999), (1, 999)])]
 
   expect drawing(bookings, 49, 10, 10).contains("0 |+        C|")
   expect drawing(bookings, 50, 10, 10).contains("0 |#        C|")
@@ -45,7 +37,7 @@ test "crews that share a cell at a safe distance aren't drawn as a clash" {
 
 test "a small job still shows beside the largest" {
   most = 1_000_000_000
-  bookings = [booking(0, 1, [(0, 0), (1, 0)]), booking(most, most, [(0, 0), (most, most)])]
+  bookings = [crew(1, [(0, 0), (1, 0)]), crew(most, [(0, 0), (most, most)], delay: most)]
   expect drawing(bookings, 0, 10, 10).contains(" 0 |A         |")
 }
 
@@ -61,7 +53,7 @@ test "an axis has every round scale" {
 }
 
 test "a chart begins when the first crew does, after its delay" {
-  expect read_chart(drawing([booking(7, 1, [(0, 0), (2, 0)])], 0, 10, 10)).time
+  expect read_chart(drawing([crew(1, [(0, 0), (2, 0)], delay: 7)], 0, 10, 10)).time
     == Axis { origin: 7, scale: 1, size: 2 }
 }
 
@@ -94,7 +86,7 @@ test "a chart fits its size, and a row has a # just if it has a clash" (
 }
 
 test "a clash that travels is marked in each row only where it is then" {
-  bookings = [booking(0, 2, [(0, 0), (3, 6)]), booking(0, 2, [(0, 1), (3, 7)])]
+  bookings = [crew(2, [(0, 0), (3, 6)]), crew(2, [(0, 1), (3, 7)])]
   expect drawing(bookings, 0, 10, 10).contains("""
       0 |A###B    |
       1 |  A###B  |
@@ -105,7 +97,7 @@ test "a clash that travels is marked in each row only where it is then" {
 test "each of 52 jobs has its own letter, and then the letters start again" {
   alphabet = "ABCDEFGHIJKLMNOPQRSTUVWXYZ"
   letters = alphabet + alphabet.lower_ascii()
-  bookings = List.filled_by(107, meter => booking(0, 1, [(0, meter), (1, meter)]))
+  bookings = List.filled_by(107, meter => crew(1, [(0, meter), (1, meter)]))
   expect drawing(bookings, 0, 107, 10).contains("0 |{letters}{letters}ABC|")
 }
 
@@ -148,7 +140,7 @@ fn touches(stretch: (Int, Int)?, from: Int, meters: Int) -> Bool {
 
 // The row for the steps from `first` to `last`, with each cell worked out by itself.
 fn model_row(bookings: [Booking], found: [Clash], road: Axis, first: Int, last: Int) -> Text {
-  crews = bookings.map(crew => model.road_used(crew, first, last))
+  crews = bookings.map(booking => model.road_used(booking, first, last))
   places = found.map(clash => model.place(clash, bookings, first, last))
   var row = ""
   for column in 0..road.size {
@@ -199,10 +191,10 @@ test "every cell of a chart is the model's, and no work is off its edges" (
 
   Printed { time, road, rows } = read_chart(text)
   expect road.size <= 10 + more_columns and time.size <= 10 + more_rows
-  for crew in bookings {
-    for leg in crew.job.legs {
+  for booking in bookings {
+    for leg in booking.job.legs {
       for point in [leg.start, leg.end] {
-        expect 0 <= point.minute + crew.delay - time.origin <= time.size * time.scale
+        expect 0 <= point.minute + booking.delay - time.origin <= time.size * time.scale
         expect 0 <= point.meter - road.origin <= road.size * road.scale - leg.length
       }
     }

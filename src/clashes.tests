@@ -1,8 +1,4 @@
-import ./model { SmallJobs, Tiny }
-
-fn crew(length: Int, route: [(Int, Int)]) -> Booking {
-  Booking { job: model.job("crew", 1, length, route), delay: 0 }
-}
+import ./model { SmallJobs, Tiny, crew }
 
 test "a crew that catches up is too close before it meets the other" {
   bookings = [crew(10, [(0, 100), (100, 1100)]), crew(10, [(0, 0), (50, 2000)])]

@@ -66,17 +66,9 @@ test "the road used holds every place that the crew has been, and no whole meter
   from: Small,
   more_steps: u8,
 ) {
-  crew = small.leg()
+  only = small.leg()
+  booking = model.crew(only.length, [only.start, only.end].map(at => (at.minute, at.meter)), delay)
   steps = Span { first: from * 70, last: from * 70 + more_steps }
-  var marks = List<Int>()
-  for step in steps.first..=steps.last {
-    if not crew.start.minute <= step / 100 - delay < crew.end.minute { continue }
-    for edge in [step, step + 1] {
-      (top, bottom) = model.position(crew, delay, edge)
-      marks.extend([top.floor_div(bottom), top.ceil_div(bottom) + crew.length])
-    }
-  }
-
-  used = crew.road_used(delay, steps)
-  expect used?.from == marks.min() and used?.to == marks.max()
+  expect only.road_used(delay, steps).map(road => (road.from, road.to))
+    == model.road_used(booking, steps.first, steps.last)
 }

@@ -22,7 +22,7 @@ pub fn leg(start: (Int, Int), end: (Int, Int), length: Int) -> Leg {
 }
 
 // Where a crew is at a time in hundredths of a minute, as a numerator and a denominator.
-pub fn position(crew: Leg, delay: Int, time: Int) -> (Int, Int) {
+fn position(crew: Leg, delay: Int, time: Int) -> (Int, Int) {
   whole = (crew.end.minute - crew.start.minute) * 100
   done = time - (crew.start.minute + delay) * 100
   (crew.start.meter * whole + (crew.end.meter - crew.start.meter) * done, whole)
@@ -71,6 +71,11 @@ pub fn job(name: Str, rank: Int, length: Int, route: [(Int, Int)]) -> Job {
     priority: if rank == 0 { :fixed } else { :ranked(rank) },
     legs: List.filled_by(route.size - 1, i => leg(route[i], route[i + 1], length)),
   }
+}
+
+// A job for a test in which only its shape matters.
+pub fn crew(length: Int, route: [(Int, Int)], delay: Int = 0) -> Booking {
+  Booking { job: job("crew", 1, length, route), delay }
 }
 
 pub fn jobs(small_jobs: [SmallJob]) -> List<Job> {
