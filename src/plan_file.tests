@@ -1,9 +1,15 @@
 import ./model { Small, SmallFollows, SmallJobs, SmallUnit, leg }
 
-const paving = """
+// The tests go by its line numbers: the gap is on line 3, and the jobs begin on lines 4 and 9.
+const sample = """
   # A comment, and a blank line.
 
   gap 50 m
+  job Gas
+    fixed
+    length 80 m
+    start 60 min at 500 m
+    finish 200 min at 500 m
   job Paving  lot #2
     priority 2
     length 120 m
@@ -12,8 +18,21 @@ const paving = """
     finish 100 min at 0 m
   """
 
+fn sample_line(line: Int) -> Text { sample.lines()[line - 1] }
+
+// The sample, with `text` in place of one line. Line 15 adds to the end of the last job.
+fn sample_with(line: Int, text: Str) -> Text {
+  lines = sample.lines()
+  (lines[..line - 1] + [text] + lines[min(line, lines.size)..]).join("\n")
+}
+
+fn mistake_with(line: Int, text: Str) -> Mistake? {
+  _ = read(sample_with(line, text)) catch e { return e }
+  none
+}
+
 test "a job becomes a leg for each move and each pause" {
-  found = read(paving)
+  found = read(sample)
   legs: List<Leg> = [
     leg((10, 900), (40, 600), 120),
     leg((40, 600), (55, 600), 120),
@@ -21,18 +40,21 @@ test "a job becomes a leg for each move and each pause" {
   ]
 
   expect found.gap == 50
-  expect found.jobs == [Job { name: "Paving lot #2", priority: :ranked(2), legs }]
+  expect found.jobs == [
+    Job { name: "Gas", priority: :fixed, legs: [leg((60, 500), (200, 500), 80)] },
+    Job { name: "Paving lot #2", priority: :ranked(2), legs },
+  ]
 }
 
 test "a file from Windows reads the same" {
-  expect read("\u{feff}" + paving.replace("\n", "\r\n")).jobs == read(paving).jobs
+  expect read("\u{feff}" + sample.replace("\n", "\r\n")).jobs == read(sample).jobs
 }
 
 test "a pause may touch the start or the finish, or take no time" {
-  legs_with = read(paving.replace("40 to 55 min at 600", "10 to 55 min at 900")).jobs[0].legs
-  expect legs_with == [leg((10, 900), (55, 900), 120), leg((55, 900), (100, 0), 120)]
-  expect read(paving.replace("40 to 55 min at 600", "40 to 100 min at 0")).jobs[0].legs.size == 2
-  expect read(paving.replace("40 to 55", "40 to 40")).jobs[0].legs.size == 2
+  expect read(sample_with(13, "pause 10 to 55 min at 900 m")).jobs[1].legs
+    == [leg((10, 900), (55, 900), 120), leg((55, 900), (100, 0), 120)]
+  expect read(sample_with(13, "pause 40 to 100 min at 0 m")).jobs[1].legs.size == 2
+  expect read(sample_with(13, "pause 40 to 40 min at 600 m")).jobs[1].legs.size == 2
 }
 
 test "fixed jobs come first, then by priority, and ties stay in the file's order" {
@@ -46,65 +68,71 @@ test "fixed jobs come first, then by priority, and ties stay in the file's order
   expect read(text).jobs.map(job => job.name).join("") == "254130"
 }
 
-// What's wrong with `paving` once some of its text is replaced.
-fn complaint(before: Str, after: Str) -> Text {
-  _ = read(paving.replace(before, after)) catch e { return "{e.line else 0}: {e.message}" }
-  "nothing"
-}
-
 test "a line that can't be read is refused" {
-  expect complaint("120 m", "120 yd") == `6: expected "length METERS m"`
-  expect complaint("Paving  lot #2", "") == `4: expected "job NAME"`
-  expect complaint("pause", "paws")
-    == `8: "paws" isn't one of gap, job, fixed, priority, length, start, pause, finish, follow, round`
-  expect complaint("120", "0") == `6: "0" isn't a whole number from 1 to 1000000000`
-  expect complaint("priority 2", "priority 0") == `5: "0" isn't a whole number from 1 to 1000000000`
-  expect complaint("900", "1000000000") == "nothing"
+  expect mistake_with(11, "length 120 yd") == mistake(11, `expected "length METERS m"`)
+  expect mistake_with(4, "job ") == mistake(4, `expected "job NAME"`)
+  expect mistake_with(13, "paws 40 to 55 min at 600 m") == mistake(
+    13,
+    `"paws" isn't one of gap, job, fixed, priority, length, start, pause, finish, follow, round`,
+  )
+
+  too_small = `"0" isn't a whole number from 1 to 1000000000`
+  expect mistake_with(11, "length 0 m") == mistake(11, too_small)
+  expect mistake_with(10, "priority 0") == mistake(10, too_small)
+  expect mistake_with(12, "start 10 min at 1000000000 m") is none
 
   word = each("-1", "1.5", "1,000", "1000000001", "99999999999999999999")
-  expect complaint("900", word) == "7: \"{word}\" isn't a whole number from 0 to 1000000000"
+  expect mistake_with(12, "start 10 min at {word} m")
+    == mistake(12, "\"{word}\" isn't a whole number from 0 to 1000000000")
 }
 
 test "nothing that's missing is guessed" {
-  expect complaint("gap", "#") == `0: the plan needs a line such as "gap 50 m"`
-  expect complaint("job", "#") == `5: expected "job NAME" first`
-  expect complaint("priority", "#")
-    == `4: the job "Paving lot #2" needs a priority, unless it's fixed`
-  expect complaint("length", "#") == `4: the job "Paving lot #2" needs a length`
-  expect complaint("start", "#") == "8: the job's start has to come first"
-  expect complaint("finish", "#") == `4: the job "Paving lot #2" needs a finish`
-  expect complaint("job", "job A\nfixed\nlength 1 m\njob") == `4: the job "A" needs a start`
+  expect mistake_with(3, "# 50 m")
+    == Mistake { line: none, message: `the plan needs a line such as "gap 50 m"` }
+  expect mistake_with(4, "#") == mistake(5, `expected "job NAME" first`)
+  expect mistake_with(10, "#")
+    == mistake(9, `the job "Paving lot #2" needs a priority, unless it's fixed`)
+  expect mistake_with(11, "#") == mistake(9, `the job "Paving lot #2" needs a length`)
+  expect mistake_with(12, "#") == mistake(13, "the job's start has to come first")
+  expect mistake_with(14, "#") == mistake(9, `the job "Paving lot #2" needs a finish`)
+  expect mistake_with(4, "job A\nfixed\nlength 1 m\njob Gas")
+    == mistake(4, `the job "A" needs a start`)
 }
 
 test "nothing may be said twice" {
-  expect complaint("job", "gap 5 m\njob") == "4: the plan already has a gap"
-  expect complaint("gap", "job A\ngap") == "4: the gap has to come before the first job"
-  expect complaint("length", "fixed\nlength") == "6: the job is already fixed or has a priority"
-  expect complaint("start", "length 1 m\nstart") == "7: the job already has a length"
-  expect complaint("pause", "start 0 min at 0 m\npause") == "8: the job already has a start"
-  expect complaint("pause", "finish 20 min at 0 m\npause") == "9: the job has already finished"
-  expect complaint("pause", "job Paving lot #2\npause")
-    == `8: there's already a job called "Paving lot #2"`
+  expect mistake_with(4, "gap 5 m") == mistake(4, "the plan already has a gap")
+  expect mistake_with(2, "job A") == mistake(3, "the gap has to come before the first job")
+  expect mistake_with(11, "fixed") == mistake(11, "the job is already fixed or has a priority")
+  expect mistake_with(12, "length 1 m") == mistake(12, "the job already has a length")
+  expect mistake_with(13, "start 0 min at 0 m") == mistake(13, "the job already has a start")
+  expect mistake_with(13, "finish 20 min at 0 m\n{sample_line(13)}")
+    == mistake(14, "the job has already finished")
+  expect mistake_with(13, "job Paving lot #2")
+    == mistake(13, `there's already a job called "Paving lot #2"`)
 }
 
 test "a route that no crew could follow is refused" {
-  expect complaint("40 to 55", "55 to 40") == "8: time runs backward, from minute 55 to minute 40"
-  expect complaint("40 to 55", "5 to 55") == "8: time runs backward, from minute 10 to minute 5"
-  expect complaint("100 min", "55 min") == "9: the crew can't get from 600 m to 0 m in no time"
-  expect complaint("pause 40 to 55 min at 600", "finish 10 min at 900")
-    == "8: the job has to last at least a minute"
+  expect mistake_with(13, "pause 55 to 40 min at 600 m")
+    == mistake(13, "time runs backward, from minute 55 to minute 40")
+  expect mistake_with(13, "pause 5 to 55 min at 600 m")
+    == mistake(13, "time runs backward, from minute 10 to minute 5")
+  expect mistake_with(14, "finish 55 min at 0 m")
+    == mistake(14, "the crew can't get from 600 m to 0 m in no time")
+  expect mistake_with(13, "finish 10 min at 900 m")
+    == mistake(13, "the job has to last at least a minute")
 }
 
 test "a route that's out by one minute or one meter is refused" {
-  expect complaint("40 to 55", "40 to 39") == "8: time runs backward, from minute 40 to minute 39"
-  expect complaint("100 min at 0", "55 min at 601")
-    == "9: the crew can't get from 600 m to 601 m in no time"
+  expect mistake_with(13, "pause 40 to 39 min at 600 m")
+    == mistake(13, "time runs backward, from minute 40 to minute 39")
+  expect mistake_with(14, "finish 55 min at 601 m")
+    == mistake(14, "the crew can't get from 600 m to 601 m in no time")
 }
 
 test "a comment is a line that starts with #, and nothing else is" {
-  expect read(paving.replace("# A", "#A")).jobs == read(paving).jobs
-  expect complaint("at 600 m", "at 600 m # lunch")
-    == `8: expected "pause MINUTE to MINUTE min at METERS m"`
+  expect read(sample_with(1, "#A comment")).jobs == read(sample).jobs
+  expect mistake_with(13, "{sample_line(13)} # lunch")
+    == mistake(13, `expected "pause MINUTE to MINUTE min at METERS m"`)
 }
 
 test "a plan that's written out reads back the same" (small_jobs: SmallJobs, gap: Meters) {
@@ -113,56 +141,33 @@ test "a plan that's written out reads back the same" (small_jobs: SmallJobs, gap
   expect found.gap == gap and found.jobs == Plan.new(gap, jobs).jobs
 }
 
-// Every kind of line. The second job has to be checked as closely as the first.
-const two_jobs: List<Text> = [
-  "gap 50 m",
-  "job Gas",
-  "fixed",
-  "length 80 m",
-  "start 60 min at 1500 m",
-  "finish 200 min at 1500 m",
-  "job Drainage",
-  "priority 1",
-  "length 60 m",
-  "start 0 min at 0 m",
-  "pause 120 to 150 min at 1000 m",
-  "finish 270 min at 2000 m",
-]
-
-// The mistake in `two_jobs` once the line at `index` is replaced by `lines`.
-fn mistake_with(index: Int, lines: Str) -> Mistake? {
-  var changed = copy two_jobs
-  changed[index] = lines
-  _ = read(changed.join("\n")) catch e { return e }
-  none
-}
-
 test "a line with a word that's wrong, missing or extra is refused, at that line" {
-  for index, line in two_jobs {
-    expect mistake_with(index, line) is none
-    if line.starts_with("job") { continue }  // Any words can be a name.
+  for line in 3..=14 {
+    text = sample_line(line)
+    expect mistake_with(line, text) is none
+    if text.starts_with("job") { continue }  // Any words can be a name.
 
-    expect mistake_with(index, "{line} 5")?.line == index + 1
-    words = line.words().list()
+    expect mistake_with(line, "{text} 5")?.line == line
+    words = text.words().list()
     for at in 0..words.size {
       for wrong in ["km", "h", "+5", "5.0", "1000000001", "", "{words[at]} {words[at]}"] {
         changed = words[..at].join(" ") + " {wrong} " + words[at + 1..].join(" ")
-        if not changed.is_blank() { expect mistake_with(index, changed)?.line == index + 1 }
+        if not changed.is_blank() { expect mistake_with(line, changed)?.line == line }
       }
     }
   }
 }
 
-test "no line can be repeated, and only a pause can be left out" {
-  for index, line in two_jobs {
-    expect mistake_with(index, "{line}\n{line}")?.line == index + 2
-    expect (mistake_with(index, "") is none) == line.starts_with("pause")
+test "no statement can be repeated, and only a pause can be left out" {
+  for line in 3..=14 {
+    text = sample_line(line)
+    expect mistake_with(line, "{text}\n{text}")?.line == line + 1
+    expect (mistake_with(line, "") is none) == text.contains("pause")
   }
 }
 
 test "a name can't be used again, however far back it was" {
-  expect mistake_with(11, "{two_jobs[11]}\njob Gas")
-    == mistake(13, `there's already a job called "Gas"`)
+  expect mistake_with(15, "job Gas") == mistake(15, `there's already a job called "Gas"`)
 }
 
 test "each number may be as large as the limit, and as small as it can be" {
@@ -174,19 +179,19 @@ test "each number may be as large as the limit, and as small as it can be" {
 }
 
 test "a damaged plan is read or refused, and never crashes" (position: u16, new_byte: u8?) {
-  var input = copy paving.bytes
+  var input = copy sample.bytes
   index = Int(position) % input.size
   if new_byte is some(byte) { input[index] = byte } else { input.truncate(index) }
   _ = read(input.utf8_lossy()) catch _ { return }
 }
 
 test "a stray line break at either end of a line hides nothing, and is let through" {
-  expect read(paving.replace("\n", each("\r\r\n", "\n\r", "\n\u{c}\n"))).jobs == read(paving).jobs
+  expect read(sample.replace("\n", each("\r\r\n", "\n\r", "\n\u{c}\n"))).jobs == read(sample).jobs
 }
 
 test "a comment can't swallow the lines after a bare CR" {
-  expect mistake_with(10, "# Lunch\r{two_jobs[10]}")
-    == mistake(11, "a line has to end with LF or CR LF")
+  expect mistake_with(13, "# Lunch\r{sample_line(13)}")
+    == mistake(13, "a line has to end with LF or CR LF")
 }
 
 // Unicode's line breaks. An editor may start a new line at any of them.
@@ -226,8 +231,8 @@ test "whatever ends its lines, a plan is read as it looks or is refused" (
 }
 
 test "a name can't be used again with a no-break space after it" {
-  expect mistake_with(6, "job Gas\u{a0}")
-    == mistake(7, "there's already a job called \"Gas\u{a0}\"")
+  expect mistake_with(9, "job Gas\u{a0}")
+    == mistake(9, "there's already a job called \"Gas\u{a0}\"")
 }
 
 // What a name may be made of, and what a reader of the report would see.
@@ -251,7 +256,7 @@ test "two names are accepted just if both can be seen, and they look different" 
     for b_end in NamePiece.all {
       var text = "gap 0 m\n", seen = List<Text>()
       for [start, end] in [a, [b_start, b_end]] {
-        text += "job {start.typed}{end.typed}\n" + two_jobs[2..6].join("\n") + "\n"
+        text += "job {start.typed}{end.typed}\n" + sample.lines()[4..8].join("\n") + "\n"
         seen.push("{start.seen}{end.seen}".trim())
       }
 
@@ -268,16 +273,12 @@ test "two names are accepted just if both can be seen, and they look different" 
 }
 
 test "a follow line may be anywhere among its job's lines, and name an earlier or a later job" {
-  at = each(1..12)
-  (name, follower, leader) = if at < 6 { ("Drainage", 0, 1) } else { ("Gas", 1, 0) }
+  line = each(4..=14)
+  (name, follower, leader) = if line < 9 { ("Paving lot #2", 0, 1) } else { ("Gas", 1, 0) }
   minutes = each(0, 1_000_000_000)
-  var lines = copy two_jobs
-  lines.insert(at + 1, "follow {name} by {minutes} min")
-  expect read(lines.join("\n")).follows == [Follow { follower, leader, minutes }]
+  text = sample_with(line, "{sample_line(line)}\nfollow {name} by {minutes} min")
+  expect read(text).follows == [Follow { follower, leader, minutes }]
 }
-
-// The mistake in `two_jobs` once `lines` are added to its last job, from line 13 on.
-fn mistake_in(lines: Str) -> Mistake? { mistake_with(11, "{two_jobs[11]}\n{lines}") }
 
 test "a follow line that can't be read is refused" {
   line = each(
@@ -290,30 +291,32 @@ test "a follow line that can't be read is refused" {
     "follow Gas by 5 h",
     "follow Gas by 5 min # cure",
   )
-  expect mistake_in(line) == mistake(13, `expected "follow NAME by MINUTES min"`)
+  expect mistake_with(15, line) == mistake(15, `expected "follow NAME by MINUTES min"`)
 
   word = each("-1", "+5", "1.5", "1000000001")
-  expect mistake_in("follow Gas by {word} min")
-    == mistake(13, "\"{word}\" isn't a whole number from 0 to 1000000000")
-  expect mistake_with(0, "gap 5 m\nfollow Gas by 5 min") == mistake(2, `expected "job NAME" first`)
+  expect mistake_with(15, "follow Gas by {word} min")
+    == mistake(15, "\"{word}\" isn't a whole number from 0 to 1000000000")
+  expect mistake_with(3, "gap 5 m\nfollow Gas by 5 min") == mistake(4, `expected "job NAME" first`)
 }
 
 test "a leader's name is matched by how it looks, and may hold any words" {
-  text = two_jobs.join("\n").replace("job Gas", "job Caf\u{e9} by 5 min")
+  text = sample_with(4, "job Caf\u{e9} by 5 min")
   expect read("{text}\nfollow Cafe\u{301}\u{a0}by\u{200b}  5 min by 7 min").follows
     == [Follow { follower: 1, leader: 0, minutes: 7 }]
 
   name = each("gas", "Gas main", "\u{200b}")
-  expect mistake_in("follow {name} by 5 min") == mistake(13, "there's no job called \"{name}\"")
+  expect mistake_with(15, "follow {name} by 5 min")
+    == mistake(15, "there's no job called \"{name}\"")
 }
 
 test "a job can't follow itself, or the same leader twice" {
-  expect mistake_in("follow Drainage by 5 min") == mistake(13, "a job can't follow itself")
-  expect mistake_with(2, "fixed\nfollow Gas by 5 min") == mistake(4, "a job can't follow itself")
+  expect mistake_with(15, "follow Paving lot #2 by 5 min")
+    == mistake(15, "a job can't follow itself")
+  expect mistake_with(5, "fixed\nfollow Gas by 5 min") == mistake(6, "a job can't follow itself")
 
   name = each("Gas", "Gas\u{a0}")
-  expect mistake_in("follow Gas by 5 min\nfollow {name} by 6 min")
-    == mistake(14, "the job already follows \"{name}\"")
+  expect mistake_with(15, "follow Gas by 5 min\nfollow {name} by 6 min")
+    == mistake(16, "the job already follows \"{name}\"")
 }
 
 // A job of five lines that stands on the 10 m from `meter`.
@@ -323,13 +326,13 @@ fn standing(name: Str, priority: Str, meter: Int) -> Text {
 
 test "a job has to share road with its leader, and touching isn't enough" {
   priority = each("fixed", "priority 2")
-  for meter in [1490, 1580] {
-    expect mistake_in(standing("Signs", priority, meter) + "follow Gas by 0 min")
-      == mistake(18, `the job shares no road with "Gas"`)
+  for meter in [490, 580] {
+    expect mistake_with(15, standing("Signs", priority, meter) + "follow Gas by 0 min")
+      == mistake(20, `the job shares no road with "Gas"`)
   }
 
-  for meter in [1491, 1579] {
-    expect mistake_in(standing("Signs", priority, meter) + "follow Gas by 0 min") is none
+  for meter in [491, 579] {
+    expect mistake_with(15, standing("Signs", priority, meter) + "follow Gas by 0 min") is none
   }
 }
 
@@ -339,19 +342,19 @@ test "a job that isn't fixed can only follow one that's taken before it" {
   follower = standing("F", priorities[own], 0) + "follow L by 0 min\n"
   leader = standing("L", priorities[leaders], 0)
   refusal = `the leader "L" needs the higher priority`
-  expect mistake_in(follower + leader)
-    == if own == 0 or leaders < own { none } else { some(mistake(18, refusal)) }
-  expect mistake_in(leader + follower)
-    == if own == 0 or leaders <= own { none } else { some(mistake(23, refusal)) }
+  expect mistake_with(15, follower + leader)
+    == if own == 0 or leaders < own { none } else { some(mistake(20, refusal)) }
+  expect mistake_with(15, leader + follower)
+    == if own == 0 or leaders <= own { none } else { some(mistake(25, refusal)) }
 }
 
 test "a round line may be anywhere among its job's lines, and is for that job alone" {
-  at = each(1..12)
+  line = each(4..=14)
   minutes = each(1, 15, 1_000_000_000)
-  var lines = copy two_jobs, expected = read(two_jobs.join("\n")).jobs
-  lines.insert(at + 1, "round delay to {minutes} min")
-  expected[if at < 6 { 0 } else { 1 }].delay_unit = minutes
-  expect read(lines.join("\n")).jobs == expected
+  var expected = read(sample).jobs
+  expected[if line < 9 { 0 } else { 1 }].delay_unit = minutes
+  text = sample_with(line, "{sample_line(line)}\nround delay to {minutes} min")
+  expect read(text).jobs == expected
 }
 
 test "a round line that can't be read is refused" {
@@ -367,19 +370,19 @@ test "a round line that can't be read is refused" {
     "round delay to 15 m",
     "round delay to 15 min # shifts",
   )
-  expect mistake_in(line) == mistake(13, `expected "round delay to MINUTES min"`)
+  expect mistake_with(15, line) == mistake(15, `expected "round delay to MINUTES min"`)
 
   word = each("0", "-15", "+15", "1.5", "1,440", "1000000001", "99999999999999999999")
-  expect mistake_in("round delay to {word} min")
-    == mistake(13, "\"{word}\" isn't a whole number from 1 to 1000000000")
-  expect mistake_with(0, "gap 5 m\nround delay to 15 min")
-    == mistake(2, `expected "job NAME" first`)
+  expect mistake_with(15, "round delay to {word} min")
+    == mistake(15, "\"{word}\" isn't a whole number from 1 to 1000000000")
+  expect mistake_with(3, "gap 5 m\nround delay to 15 min")
+    == mistake(4, `expected "job NAME" first`)
 }
 
 test "a job can't have two round lines, even if they'd change nothing" {
-  index = each(2, 7)  // The fixed job, and the other.
-  lines = "round delay to {each(1, 15)} min\n{two_jobs[index]}\nround delay to {each(1, 15)} min"
-  expect mistake_with(index, lines) == mistake(index + 3, "the job's delay is already rounded")
+  line = each(5, 10)  // The fixed job, and the other.
+  text = "round delay to {each(1, 15)} min\n{sample_line(line)}\nround delay to {each(1, 15)} min"
+  expect mistake_with(line, text) == mistake(line + 2, "the job's delay is already rounded")
 }
 
 // Spaces that may be left between two words, with and without an invisible mark.
@@ -425,8 +428,8 @@ test "a name is refused just if it holds a follow line, a round line or a commen
     for fourth in parts {
       name = "{first} {second} {third} {fourth}"
       if name.is_blank() { continue }
-      expect mistake_with(6, "job {name}")?.line
-        == if holds_another_line(name.words().list()) { some(7) } else { none }
+      expect mistake_with(9, "job {name}")?.line
+        == if holds_another_line(name.words().list()) { some(9) } else { none }
     }
   }
 }
@@ -443,8 +446,8 @@ test "each word of a line in a name counts as it looks, and only if it's the who
       ("", false),
     ] {
       name = ["Signs", words[..at].join(space), typed, words[at + 1..].join(space), "north"]
-      expect mistake_with(6, "job " + name.join(space))?.line
-        == if still_counts { some(7) } else { none }
+      expect mistake_with(9, "job " + name.join(space))?.line
+        == if still_counts { some(9) } else { none }
     }
   }
 }
@@ -455,21 +458,21 @@ const every_space = "\t \u{a0}\u{1680}\u{2000}\u{2001}\u{2002}\u{2003}\u{2004}\u
 
 test "each kind of space counts as a plain one, wherever a name is checked or matched" {
   space = "{each(every_space.char_list())}"
-  expect mistake_with(6, "job {space}\u{200b}{space}") == mistake(7, `expected "job NAME"`)
+  expect mistake_with(9, "job {space}\u{200b}{space}") == mistake(9, `expected "job NAME"`)
 
-  plan_text = two_jobs.join("\n").replace("job Gas", "job Gas main")
+  plan_text = sample_with(4, "job Gas main")
   name = each("Gas_main", "_Gas _ main_").replace("_", space)
-  expect read("{plan_text}\n" + standing(name, "fixed", 0)) fails Mistake { line: some(13), .. }
+  expect read("{plan_text}\n" + standing(name, "fixed", 0)) fails Mistake { line: some(15), .. }
   expect read("{plan_text}\nfollow {name} by 5 min").follows.size == 1
   expect read(plan_text.replace("Gas main", name) + "\nfollow Gas main by 5 min").follows.size == 1
 
   for line in ["follow Gas by 5 min", "round delay to 5 min", "# north"] {
-    expect mistake_with(6, "job " + "Drainage {line}".replace(" ", space))?.line == 7
+    expect mistake_with(9, "job " + "Drainage {line}".replace(" ", space))?.line == 9
   }
 }
 
 test "any other Braille pattern can be seen" {
   for code in 0x2801..=0x28ff {
-    expect mistake_with(6, "job {Char.of(u32(code)) else panic("it's a character")}") is none
+    expect mistake_with(9, "job {Char.of(u32(code)) else panic("it's a character")}") is none
   }
 }
