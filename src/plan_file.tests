@@ -1,4 +1,5 @@
 import ./model { Small, SmallFollows, SmallJobs, SmallUnit, leg }
+import ./odd_characters { NamePiece, every_space, spaces }
 
 // The tests go by its line numbers: the gap is on line 3, and the jobs begin on lines 4 and 9.
 const sample = """
@@ -235,21 +236,6 @@ test "a name can't be used again with a no-break space after it" {
     == mistake(9, "there's already a job called \"Gas\u{a0}\"")
 }
 
-// What a name may be made of, and what a reader of the report would see.
-table NamePiece    | typed: Str | seen: Str {
-  e                | "e"        | "e"
-  capital_e        | "E"        | "E"
-  accented         | "\u{e9}"   | "é"
-  accent_added     | "e\u{301}" | "é"
-  space            | " "        | " "
-  no_break_space   | "\u{a0}"   | " "
-  braille_blank    | "\u{2800}" | " "
-  zero_width_space | "\u{200b}" | ""
-  direction_mark   | "\u{200e}" | ""
-  bell             | "\u{7}"    | "\u{fffd}"
-  escape           | "\u{1b}"   | "\u{fffd}"
-}
-
 test "two names are accepted just if both can be seen, and they look different" {
   a = [each(NamePiece.all), each(NamePiece.all)]
   for b_start in NamePiece.all {
@@ -385,9 +371,6 @@ test "a job can't have two round lines, even if they'd change nothing" {
   expect mistake_with(line, text) == mistake(line + 2, "the job's delay is already rounded")
 }
 
-// Spaces that may be left between two words, with and without an invisible mark.
-const spaces: List<Text> = [" ", "\t  ", "\u{a0}", "\u{200b} \u{200e}"]
-
 test "a plan that has lost the line break after any statement is refused" (
   small_jobs: SmallJobs,
   units: [SmallUnit; 6],
@@ -451,10 +434,6 @@ test "each word of a line in a name counts as it looks, and only if it's the who
     }
   }
 }
-
-// Every character that README.md counts as a space.
-const every_space = "\t \u{a0}\u{1680}\u{2000}\u{2001}\u{2002}\u{2003}\u{2004}\u{2005}\u{2006}"
-  + "\u{2007}\u{2008}\u{2009}\u{200a}\u{202f}\u{205f}\u{2800}\u{3000}"
 
 test "each kind of space counts as a plain one, wherever a name is checked or matched" {
   space = "{each(every_space.char_list())}"

@@ -1,5 +1,6 @@
 import ./geometry { max_number }
 import ./model { SmallFollows, Tiny }
+import ./odd_characters { NamePiece, blanks, on_screen }
 import ./plan { Job }
 
 // Most numbers are at an end of their range, where the arithmetic is likeliest to overflow.
@@ -126,24 +127,10 @@ test "at any size, a rounded delay is a multiple, brings no clash and is explain
   expect outcome.chart(false, 12, 10).is_empty() == jobs.is_empty()
 }
 
-type NameCharacter = letter | comma | quote | space | no_break_space | zero_width | direction_mark
-type OddName = List<NameCharacter> where it.size <= 5
+// With few pieces besides commas and quotes, most lists have some.
+type ListPiece = NamePiece where it is :e | :comma | :quote or it.seen.is_blank()
+type OddName = List<ListPiece> where it.size <= 5
 type OddNames = List<OddName> where 1 <= it.size <= 4
-
-table typed(c: NameCharacter) -> Str {
-  :letter         => "a"
-  :comma          => ","
-  :quote          => "\""
-  :space          => " "
-  :no_break_space => "\u{a0}"
-  :zero_width     => "\u{200b}"
-  :direction_mark => "\u{200e}"
-}
-
-fn on_screen(text: Str) -> Text {
-  spaced = text.replace("\u{a0}", " ").replace("\u{2800}", " ")
-  spaced.replace("\u{200b}", "").replace("\u{200e}", "").trim()
-}
 
 // The printed "Waits for" of a job that waits for a fixed job of each name.
 fn waits_for_cell(names: [Text]) -> Text {
@@ -180,7 +167,7 @@ test "\"Waits for\" reads back as the names that it lists, with no needless quot
 ) {
   // A plan can't have a blank name.
   names = odd_names
-    .map(name => name.map(c => "{typed(c)}").join(""))
+    .map(name => name.map(piece => "{piece.typed}").join(""))
     .filter(name => not on_screen(name).is_empty())
   if names.is_empty() { return }
 
@@ -189,6 +176,6 @@ test "\"Waits for\" reads back as the names that it lists, with no needless quot
 }
 
 test "a name that only looks as if it begins with a quote is quoted too" {
-  unseen = each("\u{200e}", "\u{200b}", "\u{a0}", "\u{2800}")
+  unseen = each(blanks)
   expect on_screen(waits_for_cell(["{unseen}\"a", "b\""])).replace(" ", "") == `"""a",b"`
 }
