@@ -16,6 +16,22 @@ run_in_time() {
   timeout 20 "$PROGRAM" > out || { echo "$1: exit code $? (124 is too slow)"; exit 1; }
 }
 
+# Prints a plan in which crews do 100 m a day, and stand still for the 1,000 minutes of each night.
+# It takes the number of crews, their days, the gap, and how many of those before it each follows.
+daily_crews() {
+  awk -v crews="$1" -v days="$2" -v gap="$3" -v leaders="$4" 'BEGIN {
+    printf "gap %d m\n", gap
+    for (n = 1; n <= crews; n++) {
+      printf "job J%d\npriority %d\nlength 50 m\nstart 0 min at 0 m\n", n, n
+      for (day = 1; day < days; day++) {
+        printf "pause %d to %d min at %d m\n", day * 1440 - 1000, day * 1440, day * 100
+      }
+      printf "finish %d min at %d m\n", days * 1440 - 1000, days * 100
+      for (k = 1; k <= leaders && k < n; k++) printf "follow J%d by 600 min\n", n - k
+    }
+  }'
+}
+
 # A thousand jobs all want the same spot for the longest time allowed, so every pair clashes.
 awk 'BEGIN {
   print "gap 1000000000 m"
@@ -30,18 +46,8 @@ expect_line '^Clashes that remain, between fixed jobs: none$'
 expect_count 499500 '^J[0-9]+ +J[0-9]+ .* meet at 0\.00$'
 expect_count 1000 '^[A-Za-z] +J[0-9]+ '
 
-# Five crews do 100 m a day for a year, and stand still for the 1,000 minutes of each night. To stay
-# 100 m behind another, a crew has to start a whole day after it.
-awk 'BEGIN {
-  print "gap 50 m"
-  for (n = 1; n <= 5; n++) {
-    printf "job J%d\npriority %d\nlength 50 m\nstart 0 min at 0 m\n", n, n
-    for (day = 1; day < 365; day++) {
-      printf "pause %d to %d min at %d m\n", day * 1440 - 1000, day * 1440, day * 100
-    }
-    printf "finish %d min at 36500 m\n", 365 * 1440 - 1000
-  }
-}' | "$PROGRAM" > out
+# Five crews work for a year. To stay 100 m behind another, a crew has to start a whole day after it.
+daily_crews 5 365 50 0 | "$PROGRAM" > out
 expect_line '^Clashes as planned: 10$'
 expect_line ' J5 +5 +5760 +5760 +530360 +J4$'
 
@@ -103,17 +109,7 @@ expect_line ' Often +2 +1998003 +1998003 +2000003 +Rare$'
 # on some points from 220 minutes before a night until it ends, so the next has to be 1,220 minutes
 # later, and 600 more for curing.
 for leaders in 1 49; do
-  awk -v leaders="$leaders" 'BEGIN {
-    print "gap 0 m"
-    for (n = 1; n <= 50; n++) {
-      printf "job J%d\npriority %d\nlength 50 m\nstart 0 min at 0 m\n", n, n
-      for (day = 1; day <= 365; day++) {
-        printf "pause %d to %d min at %d m\n", day * 1440 - 1000, day * 1440, day * 100
-      }
-      printf "finish %d min at 36600 m\n", 366 * 1440 - 1000
-      for (k = 1; k <= leaders && k < n; k++) printf "follow J%d by 600 min\n", n - k
-    }
-  }' | run_in_time "following $leaders"
+  daily_crews 50 366 0 "$leaders" | run_in_time "following $leaders"
   expect_count $((leaders == 1 ? 49 : 1225)) '^J[0-9]+ +J[0-9]+ +1820  0 to 36650 m$'
   expect_line ' J50 +50 +89180 +89180 +615220 +J49$'
   expect_line '^Fixed jobs that remain out of order: none$'
