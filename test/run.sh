@@ -22,6 +22,19 @@ examples=$(dirname "$0")/../examples
 expect_exit 0 "$PROGRAM" "$examples/mill-road.plan"
 diff "$examples/mill-road.out" out
 
+# README.md shows this plan and its output, each as one indented block.
+expect_in_readme() {
+  case $(cat "$examples/../README.md") in
+    *"$(sed 's/^./    &/' "$1")"*) ;;
+    *) echo "README.md should show: $(cat "$1")"; exit 1 ;;
+  esac
+}
+
+expect_exit 0 "$PROGRAM" --height 10 "$examples/gas-main.plan"
+expect_in_readme "$examples/gas-main.plan"
+expect_in_readme out
+expect_text out 'Revised chart:'
+
 sed 's/priority [12]/fixed/' "$examples/mill-road.plan" > fixed.plan
 expect_exit 1 "$PROGRAM" fixed.plan
 expect_text out 'Clashes that remain, between fixed jobs: 3'
