@@ -33,7 +33,7 @@ pub fn runs_between(a: Booking, b: Booking, gap: Meters) -> List<Span> {
 
   var runs = List<Span>()
   for i, a_leg in a.job.legs {
-    invariant are_apart(runs)
+    // The runs end before this leg starts, so `spans.add` gets each new one in order.
     invariant every run in runs { run.last < first_step(a, i) }
 
     // The runs are exact for the legs of a that are done.

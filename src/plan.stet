@@ -92,7 +92,6 @@ fn order_taken(jobs: [Job]) -> List<Int> {
   }
 
   indexes = List.filled_by(jobs.size, index => index)
-  prove indexes == range_list(0, jobs.size)
   indexes.sorted_by(index => (jobs[index].precedence(), index))
 }
 
@@ -122,6 +121,8 @@ pub fn places_in_plan(jobs: [Job]) -> List<Size> {
   order = order_taken(jobs)
   for place, index in order {
     invariant places.size == jobs.size
+
+    // For the jobs that are done, `places` is the inverse of `order`.
     invariant every done in order[..place] {
       places[done] < order.size and order[places[done]] == done
     }

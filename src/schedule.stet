@@ -63,7 +63,6 @@ fn push_past_booking(other: Booking, job: Job, delay: Int, gap: Meters) -> Int {
   claim (result > delay) == jobs_clash(other.job, other.delay, job, delay, gap)
   claim if result > delay { delay < other.job.finish().minute + other.delay }
 
-  proof plan.legs_are_in_order(other.job.legs)
   proof plan.legs_are_in_order(job.legs)
   (over, _) = other.job.legs_in(other.delay, job.steps(delay))
   var later = delay
@@ -102,8 +101,9 @@ fn smallest_delay(booked: [Booking], job: Job, least: Int, gap: Meters) -> Int {
 
     tried = delay
     for at, other in booked {
-      // Every allowed delay that has been passed over is blocked.
       invariant delay >= tried and allows_delay(job, delay)
+
+      // Every allowed delay that has been passed over is blocked.
       invariant every passed in least..delay {
         if allows_delay(job, passed) { is_blocked(booked, job, passed, gap) }
       }

@@ -110,7 +110,6 @@ proof fn hidden_leg_is_within(
     scaling_keeps_order(leg.end.minute, hidden.start.minute, now.per_minute)
     scaling_keeps_order(time, leg.end.minute * scale, now.per_minute)
   } else {
-    scaling_keeps_order(hidden.end.minute, leg.start.minute, now.per_minute)
     scaling_keeps_order(leg.start.minute * scale, time, now.per_minute)
   }
 }
